@@ -1,0 +1,23 @@
+# Notes
+
+## Open questions about the spec
+- Limits says that a total cost fits 64 bits. That holds for feasible plans only: `check` accepts
+  elevations up to 10,500 m from the ground, which can cost 5.25 × 10^20 millionths. We print such
+  totals exactly, and don't refuse the plan.
+- A failure is one line, and FILE is the argument as given. Both can't hold if the name has a line
+  feed in it. We print that byte as `\n`, and every other byte as it was given.
+- Text is ASCII, but no failure is listed for other bytes in the parts of a plan that are ignored.
+  We ignore them there. In any field that is read, they are malformed.
+
+## Rules that must always hold
+1. A plan from `solve` never breaks a wall height, a slope or an elevation bound, and a site is
+   refused only if no plan can meet them all (P1).
+2. No plan that meets the limits is cheaper than the one from `solve`. Among equals, it's the lowest
+   from the front (P2).
+3. Rounding to centimetres never allows what the written limits forbid, and never forbids what they
+   allow (P3, R2, R3).
+4. When a site can't be built, the station named is the first one that can't be met (P4).
+5. `check` passes a plan exactly when it meets every limit. It passes the output of `solve` with the
+   same totals and no excess (P5, P6).
+6. Both ends of a printed range can be built, and nothing beyond them can (R10, P7).
+7. Every printed volume and cost is exact (R1, R6).
