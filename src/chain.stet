@@ -8,3 +8,18 @@ pub type Centimetres = Int where -1_000_000 <= it <= 1_000_000
 pub data Span { least: Centimetres, greatest: Centimetres }
 
 pub spec fn Span.has(self, value: Int) -> Bool { @least <= value <= @greatest }
+
+// Whether the first `count` stations of `plan` are in their windows, with the links among them met.
+// `links[i]` joins station `i` to station `i + 1`.
+pub spec fn meets_first(count: Int, windows: [Span], links: [Span], plan: [Int]) -> Bool {
+  count <= plan.size
+    and count <= windows.size
+    and count <= links.size + 1
+    and (every i in 0..count { windows[i].has(plan[i]) })
+    and (every i in 0..count - 1 { links[i].has(plan[i + 1] - plan[i]) })
+}
+
+// R5
+pub spec fn is_feasible(windows: [Span], links: [Span], plan: [Int]) -> Bool {
+  plan.size == windows.size and meets_first(windows.size, windows, links, plan)
+}
