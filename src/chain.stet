@@ -9,6 +9,15 @@ pub data Span { least: Centimetres, greatest: Centimetres }
 
 pub spec fn Span.has(self, value: Int) -> Bool { @least <= value <= @greatest }
 
+pub fn Span.is_empty(self) -> Bool { @least > @greatest }
+
+// The part of this span from `least` to `greatest`, or none if that's empty.
+pub fn Span.overlap(self, least: Int, greatest: Int) -> Span? {
+  from = max(@least, least)
+  to = min(@greatest, greatest)
+  if from <= to { Span { least: from, greatest: to } } else { none }
+}
+
 // Whether the first `count` stations of `plan` are in their windows, with the links among them met.
 // `links[i]` joins station `i` to station `i + 1`.
 pub spec fn meets_first(count: Int, windows: [Span], links: [Span], plan: [Int]) -> Bool {
