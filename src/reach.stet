@@ -31,6 +31,58 @@ pub spec fn can_meet_first(count: Int, windows: [Span], links: [Span]) -> Bool {
   }
 }
 
+// The lowest and highest elevation of each station in any feasible plan, or none if there's no
+// such plan.
+pub fn ranges(windows: [Span], links: [Span]) -> List<Span>? {
+  require windows.size == links.size + 1
+  claim (result is not none) == any plan: List<Int> { is_feasible(windows, links, plan) }
+  claim if result is some(spans) { ends_are_feasible(windows, links, spans) }
+  claim if result is some(spans) {
+    every plan: List<Int> {
+      if is_feasible(windows, links, plan) { stays_within(spans, plan) }
+    }
+  }
+
+  claim never panics
+
+  var spans = reachable_sets(windows, links)
+  if spans.size < windows.size { return none }
+  spec reachable = spans
+  proof reached_stations_can_be_met(windows.size, windows, links, spans)
+
+  // Keep only the elevations from which the station behind can be reached too.
+  for station in reverse 0..links.size {
+    invariant spans.size == windows.size
+    invariant every i in 0..station { spans[i] == reachable[i] }
+    invariant every i in station..spans.size {
+      reachable[i].least <= spans[i].least <= spans[i].greatest <= reachable[i].greatest
+    }
+
+    invariant every i in station..links.size { joins_ends(links[i], spans[i], spans[i + 1]) }
+
+    link = links[station]
+    back = spans[station + 1]
+    spans[station] = spans[station].overlap(back.least - link.greatest, back.greatest - link.least)
+      else panic("the station behind was reached from this one")
+  }
+
+  spans
+}
+
+// Whether the low ends of `spans` make one feasible plan, and the high ends another.
+pub spec fn ends_are_feasible(windows: [Span], links: [Span], spans: [Span]) -> Bool {
+  spans.size == windows.size
+    and windows.size == links.size + 1
+    and (every i in 0..spans.size {
+      windows[i].least <= spans[i].least <= spans[i].greatest <= windows[i].greatest
+    })
+    and (every i in 0..links.size { joins_ends(links[i], spans[i], spans[i + 1]) })
+}
+
+spec fn joins_ends(link: Span, front: Span, back: Span) -> Bool {
+  link.has(back.least - front.least) and link.has(back.greatest - front.greatest)
+}
+
 // The reachable sets of R8, stopping before the first that's empty.
 fn reachable_sets(windows: [Span], links: [Span]) -> List<Span> {
   require windows.size == links.size + 1

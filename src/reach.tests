@@ -16,3 +16,12 @@ test "an empty window blocks its station, and an empty link the one behind it" {
 test "a station can be blocked by one far in front of it" {
   expect first_blocked([span(0, 0), span(0, 99), span(11, 99)], [span(0, 5), span(0, 5)]) == 2
 }
+
+test "a range is narrowed from the front and from the back" {
+  windows = [span(0, 2), span(-99, 99), span(9, 20)]
+  expect ranges(windows, [span(0, 5), span(0, 5)]) == [span(0, 2), span(4, 7), span(9, 12)]
+}
+
+test "an infeasible site has no ranges" {
+  expect ranges([span(0, 0), span(6, 9)], [span(0, 5)]) is none
+}
