@@ -1,0 +1,61 @@
+// The earth that a plan moves, and what that costs (R6).
+import ./chain { Centimetres, Span }
+import ./units { Area, Level, Weight }
+
+pub data Station {
+  ground: Level,
+  area: Area,
+  cut_weight: Weight,
+  fill_weight: Weight,
+  window: Span,
+}
+
+// Volumes are in ten-thousandths of a cubic metre, and cost is in millionths. A plan that's far
+// outside its windows can cost more than 64 bits hold.
+pub data Totals { cut: i128, fill: i128, cost: i128 }
+
+// Finished minus ground, in millimetres.
+pub fn Station.move_to(self, elevation: Centimetres) -> Int { 10 * elevation - @ground }
+
+pub fn Station.cost_at(self, elevation: Centimetres) -> Int {
+  claim result == station_cost(self, elevation)
+
+  volume = @area * @move_to(elevation)
+  if volume < 0 { @cut_weight * -volume } else { @fill_weight * volume }
+}
+
+pub fn totals(stations: [Station], plan: [Centimetres]) -> Totals {
+  require plan.size == stations.size
+  claim result.cut == range_list(0, plan.size).sum(i => cut_volume(stations[i], plan[i]))
+  claim result.fill == range_list(0, plan.size).sum(i => fill_volume(stations[i], plan[i]))
+  claim result.cost == plan_cost(stations, plan)
+  claim never panics
+
+  var sums = Totals { cut: 0, fill: 0, cost: 0 }
+  for at, station in stations {
+    volume = station.area * station.move_to(plan[at])
+    if volume < 0 { sums.cut -= volume } else { sums.fill += volume }
+    sums.cost += station.cost_at(plan[at])
+  }
+
+  sums
+}
+
+pub spec fn cut_volume(station: Station, elevation: Int) -> Int {
+  station.area * max(0, station.ground - 10 * elevation)
+}
+
+pub spec fn fill_volume(station: Station, elevation: Int) -> Int {
+  station.area * max(0, 10 * elevation - station.ground)
+}
+
+pub spec fn station_cost(station: Station, elevation: Int) -> Int {
+  station.cut_weight * cut_volume(station, elevation)
+    + station.fill_weight * fill_volume(station, elevation)
+}
+
+pub spec fn plan_cost(stations: [Station], plan: [Int]) -> Int {
+  require plan.size == stations.size
+
+  range_list(0, stations.size).sum(i => station_cost(stations[i], plan[i]))
+}
