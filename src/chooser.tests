@@ -1,0 +1,67 @@
+import ./units { Area, Level }
+
+fn station(ground: Level, area: Area) -> Station {
+  Station { ground, area, cut_weight: 1, fill_weight: 1, window: Span { least: -99, greatest: 99 } }
+}
+
+test "the smaller station is the one that moves" {
+  link = Span { least: 5, greatest: 6 }
+  expect choose([station(0, 1), station(0, 2)], [link]) == [-5, 0]
+  expect choose([station(0, 2), station(0, 1)], [link]) == [0, 5]
+}
+
+test "ties go to the lowest plan" {
+  expect choose([station(5, 1)], []) == [0]
+  expect choose([station(0, 0)], []) == [-99]
+  expect choose([station(0, 1), station(0, 1)], [Span { least: 10, greatest: 10 }]) == [-10, 0]
+}
+
+// A station and the link behind it, small enough that every plan can be tried.
+data Piece { ground: Ground, area: Small, cut: Small, fill: Small, window: Ends, link: Ends }
+data Ends { below: Small, width: Small }
+type Ground = Int where -40 <= it <= 40
+type Small = Int where 0 <= it <= 4
+
+fn Ends.span(self) -> Span { Span { least: 1 - @below, greatest: 1 - @below + @width } }
+
+// Every feasible plan with its cost, lowest from the front first.
+fn all_plans(stations: [Station], links: [Span]) -> List<(List<Centimetres>, Int)> {
+  var plans: List<(List<Centimetres>, Int)> = [([], 0)]
+  for at, next in stations {
+    var longer = List<(List<Centimetres>, Int)>()
+    for (plan, cost) in plans {
+      for z in next.window.least..=next.window.greatest {
+        if at > 0 and not (links[at - 1].least <= z - plan[at - 1] <= links[at - 1].greatest) {
+          continue
+        }
+
+        cut = next.area * max(0, next.ground - 10 * z)
+        fill = next.area * max(0, 10 * z - next.ground)
+        longer.push(
+          (plan + [Centimetres(z)], cost + next.cut_weight * cut + next.fill_weight * fill)
+        )
+      }
+    }
+
+    plans = longer
+  }
+
+  plans
+}
+
+test "the choice is the first of the cheapest, when every plan is tried" (pieces: [Piece; 5]) {
+  stations = pieces.map(piece => Station {
+    ground: piece.ground,
+    area: piece.area,
+    cut_weight: piece.cut,
+    fill_weight: piece.fill,
+    window: piece.window.span(),
+  })
+
+  links = pieces.map(piece => piece.link.span())
+  for count in 1..=pieces.size {
+    plans = all_plans(stations[..count], links)
+    expect choose(stations[..count], links[..count - 1])
+      == plans.min_by(plan => plan.1).map(plan => copy plan.0)
+  }
+}
