@@ -1,0 +1,59 @@
+// Splits either file into lines of fields. Lines may be of any length, so comments, blanks and
+// surplus fields are dropped as they arrive.
+
+pub type Field = List<u8>
+
+// The longest valid line has eight fields, and a ninth shows that there are too many.
+const kept_fields = 9
+
+pub data Line { number: Int, fields: List<Field> } where fields.size >= 1
+
+type Place = between_fields | in_field | skipping
+
+pub type Splitter {
+  number: Int = 1,
+  fields: List<Field> = [],
+  place: Place = :between_fields,
+  holds_return: Bool = false,  // The last byte was a CR, which is dropped if an LF comes next.
+}
+
+pub fn Splitter.new() -> Splitter { Splitter {} }
+
+// Passes on each line that has fields and ends in `chunk`.
+pub fn Splitter.feed<E>(edit self, chunk: [u8], handle: fn(Line) fails E) {
+  for byte in chunk {
+    if byte == '\n' {
+      @end_line(handle)
+      continue
+    }
+
+    if @holds_return { @add('\r') }
+    @holds_return = byte == '\r'
+    if not @holds_return { @add(byte) }
+  }
+}
+
+// Passes on a last line that lacks its LF.
+pub fn Splitter.finish<E>(edit self, handle: fn(Line) fails E) {
+  if @holds_return { @add('\r') }
+  @end_line(handle)
+}
+
+fn Splitter.add(edit self, byte: u8) {
+  if @place is :skipping { return }
+  match byte {
+    '#' => @place = :skipping
+    ' ' | '\t' => @place = :between_fields
+    _ if @place is :in_field => @fields[@fields.size - 1].push(byte)
+    _ if @fields.size == kept_fields => @place = :skipping
+    else => {
+      @fields.push([byte])
+      @place = :in_field
+    }
+  }
+}
+
+fn Splitter.end_line<E>(edit self, handle: fn(Line) fails E) {
+  ended = replace(edit self, Splitter { number: @number + 1 })
+  if not ended.fields.is_empty() { handle(Line { number: ended.number, fields: ended.fields }) }
+}

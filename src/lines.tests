@@ -1,0 +1,25 @@
+// Shows each line as its number and its fields. The text is fed in two chunks, cut at `cut`.
+fn split(text: [u8], cut: Int = 0) -> List<Text> {
+  var splitter = Splitter.new(), lines = List<Line>()
+  splitter.feed(text[..cut], line => lines.push(line))
+  splitter.feed(text[cut..], line => lines.push(line))
+  splitter.finish(line => lines.push(line))
+  lines.map(line => "{line.number}:{line.fields.map(field => field.utf8_lossy()).join("|")}")
+}
+
+test "blanks and comments are dropped and empty lines counted, wherever a chunk ends" {
+  text = " ab \t c\t\r\n\r\n# note\nd#e f\ng"
+  expect split(text, each(0..=text.size)) == ["1:ab|c", "4:d", "5:g"]
+}
+
+test "only the one CR just before an LF is dropped" {
+  expect split("a\r\r\nb\r c\r#\nd\r") == ["1:a\r", "2:b\r|c\r", "3:d\r"]
+}
+
+test "a comment may hold any bytes" {
+  expect split(['a', '#', 0, 0xff, '\r', 'x', '\n', 'b']) == ["1:a", "2:b"]
+}
+
+test "fields after the ninth are dropped" {
+  expect split("1 2 3 4 5 6 7 8 99 10 11\na") == ["1:1|2|3|4|5|6|7|8|99", "2:a"]
+}
