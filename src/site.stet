@@ -1,0 +1,137 @@
+// Reads a site file. The checks on a line are in the order that R12 gives.
+import ./chain { Span }
+import ./earthwork { Station }
+import ./fields { Fault, out_of_range, read_name, read_number }
+import ./lines { Field }
+import ./rounding
+import ./units { Area, Height, Level, Run, Slope, Weight }
+
+const max_stations = 500
+
+pub type LinkKind = grade | wall
+
+// `names` runs beside `stations`, and `link_kinds` beside `links`.
+pub data Site {
+  names: List<Text>,
+  stations: List<Station>,
+  link_kinds: List<LinkKind>,
+  links: List<Span>,
+}
+  where names.size == stations.size
+    and link_kinds.size == links.size
+    and stations.size == links.size + 1
+
+pub fn Site.windows(self) -> List<Span> { @stations.map(station => station.window) }
+
+pub type SiteReader {
+  names: List<Text> = [],
+  stations: List<Station> = [],
+  link_kinds: List<LinkKind> = [],
+  links: List<Span> = [],
+}
+
+pub fn SiteReader.new() -> SiteReader { SiteReader {} }
+
+pub fn SiteReader.add_line(edit self, keyword: [u8], values: [Field]) {
+  if keyword == "station" {
+    @add_station(values)
+  } else if keyword == "grade" {
+    @add_link(:grade, values)
+  } else if keyword == "wall" {
+    @add_link(:wall, values)
+  } else {
+    fail Fault(:malformed, "expected station, grade or wall")
+  }
+}
+
+pub fn SiteReader.finish(take self) -> Site {
+  if @stations.is_empty() { fail Fault(:missing, "the site has no station") }
+  if @needs_station() { fail Fault(:missing, "the site ends in a link") }
+  Site { names: @names, stations: @stations, link_kinds: @link_kinds, links: @links }
+}
+
+fn SiteReader.needs_station(self) -> Bool { @stations.size == @links.size }
+
+fn SiteReader.add_station(edit self, values: [Field]) {
+  if not @needs_station() { fail Fault(:malformed, "expected a grade or a wall") }
+  check_count(values, if values.size <= 5 { 5 } else { 7 })
+  name = read_name(values[0])
+  area = Area.of(read_number(values[1], "AREA", 1)) else fail out_of_range("AREA")
+  ground = read_level(values[2], "GROUND")
+  cut_weight = read_weight(values[3], "CUT")
+  fill_weight = read_weight(values[4], "FILL")
+  window = read_window(ground, values[5..])
+  if @names.has(name) { fail Fault(:malformed, "station {name} is repeated") }
+  if @stations.size == max_stations { fail Fault(:limit, "more than {max_stations} stations") }
+
+  @names.push(name)
+  @stations.push(Station { ground, area, cut_weight, fill_weight, window })
+}
+
+fn SiteReader.add_link(edit self, kind: LinkKind, values: [Field]) {
+  if @needs_station() { fail Fault(:malformed, "expected a station") }
+  @links.push(match kind {
+    :grade => read_grade(values)
+    :wall => read_wall(values)
+  })
+
+  @link_kinds.push(kind)
+}
+
+// `bounds` is LOW and HIGH, or is empty.
+fn read_window(ground: Level, bounds: [Field]) -> Span {
+  if bounds.is_empty() { return rounding.window(ground, none, none) }
+  low = read_bound(bounds[0], "LOW")
+  high = read_bound(bounds[1], "HIGH")
+  if low is some(least) and high is some(greatest) and least > greatest {
+    fail Fault(:malformed, "LOW is above HIGH")
+  }
+
+  rounding.window(ground, low, high)
+}
+
+fn read_grade(values: [Field]) -> Span {
+  check_count(values, 3)
+  run = Run.of(read_number(values[0], "RUN", 3)) else fail out_of_range("RUN")
+  least = read_slope(values[1], "MIN")
+  greatest = read_slope(values[2], "MAX")
+  check_order(least, greatest)
+  rounding.grade_rises(run, least, greatest)
+}
+
+fn read_wall(values: [Field]) -> Span {
+  check_count(values, 2)
+  least = read_height(values[0], "MIN")
+  greatest = read_height(values[1], "MAX")
+  check_order(least, greatest)
+  rounding.wall_rises(least, greatest)
+}
+
+fn check_count(values: [Field], count: Int) {
+  if values.size < count { fail Fault(:missing, "too few fields") }
+  if values.size > count { fail Fault(:malformed, "too many fields") }
+}
+
+fn check_order(least: Int, greatest: Int) {
+  if least > greatest { fail Fault(:malformed, "MIN is above MAX") }
+}
+
+fn read_bound(field: [u8], label: Str) -> Level? {
+  if field == "-" { none } else { read_level(field, label) }
+}
+
+fn read_level(field: [u8], label: Str) -> Level {
+  Level.of(read_number(field, label, 3)) else fail out_of_range(label)
+}
+
+fn read_weight(field: [u8], label: Str) -> Weight {
+  Weight.of(read_number(field, label, 2)) else fail out_of_range(label)
+}
+
+fn read_slope(field: [u8], label: Str) -> Slope {
+  Slope.of(read_number(field, label, 2)) else fail out_of_range(label)
+}
+
+fn read_height(field: [u8], label: Str) -> Height {
+  Height.of(read_number(field, label, 3)) else fail out_of_range(label)
+}
