@@ -1,0 +1,33 @@
+// Loads the files that the command line names.
+import io
+import system { Setting }
+import ./failure { Failure }
+import ./fields { Fault }
+import ./lines { Field, Line, Splitter }
+import ./site { Site, SiteReader }
+
+pub fn is_standard_input(file: Str) -> Bool { file == "-" }
+
+pub fn load_site(file: Setting) -> Site {
+  var reader = SiteReader.new()
+  each_line(file, (keyword, values) => reader.add_line(keyword, values))
+  reader.finish() catch fault { fail Failure.bad_file(file.exact_bytes(), fault) }
+}
+
+// Passes `handle` the first field of each line, and the rest.
+fn each_line(file: Setting, handle: fn([u8], [Field]) fails Fault) {
+  split_file(file, line => {
+    handle(line.fields[0], line.fields[1..]) catch fault {
+      fail Failure.bad_line(file.exact_bytes(), line.number, fault)
+    }
+  }) catch io.Error(e) {
+    fail Failure.unreadable(file.exact_bytes(), "{e.reason}")
+  }
+}
+
+fn split_file(file: Setting, handle: fn(Line) fails Failure) {
+  var source = if is_standard_input(file) { io.stdin() } else { io.reader("{file}") }
+  var splitter = Splitter.new()
+  while source.next() is some(chunk) { splitter.feed(chunk, handle) }
+  splitter.finish(handle)
+}

@@ -1,0 +1,77 @@
+// These tests run the real main on a simulated machine.
+import server/scenarios { CommandResult, run_command, start_command, write_file }
+
+fn with_tool(scene: fn()) { scenarios.run(main, autostart: false, scene) }
+
+// Runs a command word on a site that's in s.txt.
+fn run_on(word: Str, site: Str) -> CommandResult {
+  write_file("s.txt", site)
+  run_command("{word} s.txt")
+}
+
+fn printed(stdout: Str) -> CommandResult { CommandResult { stdout } }
+
+fn refused(exit_code: u8, message: Str) -> CommandResult {
+  CommandResult { exit_code, stderr: "error: {message}\n" }
+}
+
+const wall_site = "station a 10 0.000 2 1\nwall 0.5 1.0\nstation b 10 2.000 2 1\n"
+const blocked_site = "station a 1 10 1 1\ngrade 0.300 1 2\nstation b 1 10 1 1\n"
+
+test "the examples of solve" with scenarios {
+  with_tool(() => {
+    expect run_on("solve", "station a 10 1.234 1 1\n")
+      == printed("station a 1.23 -0.004\ncut 0.0400\nfill 0.0000\nnet -0.0400\ncost 0.040000\n")
+    expect run_command("solve -", input: "station a 5 0 1 1\nwall 0.1 0.1\nstation b 5 0 1 1")
+      == printed(
+        "station a -0.10 -0.100\nwall 0.10\nstation b 0.00 0.000\n"
+          + "cut 0.5000\nfill 0.0000\nnet -0.5000\ncost 0.500000\n"
+      )
+    expect run_on("solve", wall_site) == printed(
+      "station a 1.00 1.000\nwall 1.00\nstation b 2.00 0.000\n"
+        + "cut 0.0000\nfill 10.0000\nnet 10.0000\ncost 10.000000\n"
+    )
+    expect run_on("solve", "station a 1 10.000 1 1\ngrade 3.330 1.5 2\nstation b 2 10.000 1 1\n")
+      == printed(
+        "station a 9.95 -0.050\ngrade 0.05\nstation b 10.00 0.000\n"
+          + "cut 0.0500\nfill 0.0000\nnet -0.0500\ncost 0.050000\n"
+      )
+    garden = "# back garden\r\nstation a 10 0 1 1\r\nwall 0 0.5 # low wall\r\n\r\n"
+      + "station b 10 1 1 1\r\nwall 0 0.5\r\nstation c 10 2 1 1 2 2\r\n"
+    expect run_on("solve", garden) == printed(
+      "station a 1.00 1.000\nwall 0.50\nstation b 1.50 0.500\nwall 0.50\n"
+        + "station c 2.00 0.000\ncut 0.0000\nfill 15.0000\nnet 15.0000\ncost 15.000000\n"
+    )
+    expect run_on("solve", blocked_site) == refused(5, "infeasible: station b")
+  })
+}
+
+test "a bad site is reported with its file, and its line if it has one" with scenarios {
+  with_tool(() => {
+    expect run_on("solve", "# one\nstation a 10 1.2345 1 1\n")
+      == refused(4, "malformed: s.txt: line 2: GROUND has more than 3 places")
+    expect run_command("solve -", input: "station a -1 0 1 1")
+      == refused(4, "limit: -: line 1: AREA is out of range")
+    expect run_on("solve", "# nothing\n") == refused(4, "missing: s.txt: the site has no station")
+    expect run_command("solve none.txt")
+      == refused(3, "unreadable: none.txt: no such file or folder")
+    expect run_command("solve 'a\nb'") == refused(3, `unreadable: a\nb: no such file or folder`)
+  })
+}
+
+test "a wrong command line is a usage error" with scenarios {
+  arguments = each("", "--help", "Solve s", "solve", "solve s s", "ranges", "check s", "check - -")
+  with_tool(() => {
+    expect run_command(arguments)
+      == refused(2, "usage: solve SITE | ranges SITE | check SITE PLAN (one file may be -)")
+  })
+}
+
+test "output that can't be written is a failure" with scenarios {
+  with_tool(() => {
+    write_file("s.txt", wall_site)
+    process = start_command("solve s.txt")
+    process.close_output()
+    expect process.wait_for_exit(1m) == 3
+  })
+}

@@ -1,0 +1,33 @@
+// Writes what the commands print.
+import ./chain { Centimetres }
+import ./earthwork { Totals }
+import ./site { Site }
+
+pub fn solution(site: Site, plan: [Centimetres]) -> Text {
+  var text = ""
+  for at, elevation in plan {
+    if at > 0 {
+      text.add("{site.link_kinds[at - 1].name} {fixed(elevation - plan[at - 1], 2)}\n")
+    }
+
+    move = site.stations[at].move_to(elevation)
+    text.add("station {site.names[at]} {fixed(elevation, 2)} {fixed(move, 3)}\n")
+  }
+
+  text + total_lines(earthwork.totals(site.stations, plan))
+}
+
+fn total_lines(totals: Totals) -> Text {
+  "cut {fixed(totals.cut, 4)}\n"
+    + "fill {fixed(totals.fill, 4)}\n"
+    + "net {fixed(totals.fill - totals.cut, 4)}\n"
+    + "cost {fixed(totals.cost, 6)}\n"
+}
+
+// Writes a number that's given in units of its last place. A Decimal is too narrow for a cost.
+fn fixed(units: i128, places: Size) -> Text {
+  sign = if units < 0 { "-" } else { "" }
+  digits = units.abs().text().pad_start(places + 1, '0')
+  point = digits.size - places
+  "{sign}{digits[..point]}.{digits[point..]}"
+}
