@@ -19,6 +19,7 @@ fn main() -> u8 {
 fn run(arguments: [Setting]) -> u8 {
   match arguments {
     [word, file] if word == "solve" => solve(input.load_site(file))
+    [word, file] if word == "ranges" => ranges(input.load_site(file))
     else => fail Failure.usage
   }
 
@@ -28,6 +29,11 @@ fn run(arguments: [Setting]) -> u8 {
 fn solve(site: Site) {
   plan = chooser.choose(site.stations, site.links) else fail infeasible(site)
   print(report.solution(site, plan))
+}
+
+fn ranges(site: Site) {
+  spans = reach.ranges(site.windows(), site.links) else fail infeasible(site)
+  print(report.ranges(site, spans))
 }
 
 fn infeasible(site: Site) -> Failure {

@@ -46,6 +46,14 @@ test "the examples of solve" with scenarios {
   })
 }
 
+test "the examples of ranges" with scenarios {
+  with_tool(() => {
+    site = "station a 1 1 1 1 1.004 1.5\nwall 0.2 0.5\nstation b 1 1 1 1 - 1.4\n"
+    expect run_on("ranges", site) == printed("station a 1.01 1.20\nstation b 1.21 1.40\n")
+    expect run_on("ranges", blocked_site) == refused(5, "infeasible: station b")
+  })
+}
+
 test "a bad site is reported with its file, and its line if it has one" with scenarios {
   with_tool(() => {
     expect run_on("solve", "# one\nstation a 10 1.2345 1 1\n")

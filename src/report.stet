@@ -1,5 +1,5 @@
 // Writes what the commands print.
-import ./chain { Centimetres }
+import ./chain { Centimetres, Span }
 import ./earthwork { Totals }
 import ./site { Site }
 
@@ -15,6 +15,15 @@ pub fn solution(site: Site, plan: [Centimetres]) -> Text {
   }
 
   text + total_lines(earthwork.totals(site.stations, plan))
+}
+
+pub fn ranges(site: Site, spans: [Span]) -> Text {
+  var text = ""
+  for at, span in spans {
+    text.add("station {site.names[at]} {fixed(span.least, 2)} {fixed(span.greatest, 2)}\n")
+  }
+
+  text
 }
 
 fn total_lines(totals: Totals) -> Text {
