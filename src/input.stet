@@ -1,15 +1,23 @@
 // Loads the files that the command line names.
 import io
 import system { Setting }
+import ./chain { Centimetres }
 import ./failure { Failure }
 import ./fields { Fault }
 import ./lines { Field, Line, Splitter }
+import ./plan { PlanReader }
 import ./site { Site, SiteReader }
 
 pub fn is_standard_input(file: Str) -> Bool { file == "-" }
 
 pub fn load_site(file: Setting) -> Site {
   var reader = SiteReader.new()
+  each_line(file, (keyword, values) => reader.add_line(keyword, values))
+  reader.finish() catch fault { fail Failure.bad_file(file.exact_bytes(), fault) }
+}
+
+pub fn load_plan(file: Setting, site: Site) -> List<Centimetres> {
+  var reader = PlanReader.new(site.names)
   each_line(file, (keyword, values) => reader.add_line(keyword, values))
   reader.finish() catch fault { fail Failure.bad_file(file.exact_bytes(), fault) }
 }

@@ -2,7 +2,10 @@
 import io
 import system { Setting }
 import unix { Stderr }
+import ./breaches
+import ./chain { Centimetres }
 import ./chooser
+import ./earthwork
 import ./failure { Failure }
 import ./input
 import ./reach
@@ -20,6 +23,14 @@ fn run(arguments: [Setting]) -> u8 {
   match arguments {
     [word, file] if word == "solve" => solve(input.load_site(file))
     [word, file] if word == "ranges" => ranges(input.load_site(file))
+    [word, site_file, plan_file] if word == "check" => {
+      if input.is_standard_input(site_file) and input.is_standard_input(plan_file) {
+        fail Failure.usage
+      }
+
+      site = input.load_site(site_file)
+      return check_plan(site, input.load_plan(plan_file, site))
+    }
     else => fail Failure.usage
   }
 
@@ -34,6 +45,20 @@ fn solve(site: Site) {
 fn ranges(site: Site) {
   spans = reach.ranges(site.windows(), site.links) else fail infeasible(site)
   print(report.ranges(site, spans))
+}
+
+// Returns the exit code, which is 1 if the plan has a breach.
+fn check_plan(site: Site, plan: [Centimetres]) -> u8 {
+  found = breaches.list(site.windows(), site.links, plan)
+  totals = earthwork.totals(site.stations, plan)
+  if not found.is_empty() {
+    print(report.failed_check(site, found, totals))
+    return 1
+  }
+
+  best = chooser.choose(site.stations, site.links) else panic("a plan with no breach is feasible")
+  print(report.passed_check(totals, earthwork.totals(site.stations, best).cost))
+  0
 }
 
 fn infeasible(site: Site) -> Failure {

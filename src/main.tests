@@ -9,7 +9,15 @@ fn run_on(word: Str, site: Str) -> CommandResult {
   run_command("{word} s.txt")
 }
 
+fn run_check(site: Str, plan: Str) -> CommandResult {
+  write_file("s.txt", site)
+  write_file("p.txt", plan)
+  run_command("check s.txt p.txt")
+}
+
 fn printed(stdout: Str) -> CommandResult { CommandResult { stdout } }
+
+fn breached(stdout: Str) -> CommandResult { CommandResult { exit_code: 1, stdout } }
 
 fn refused(exit_code: u8, message: Str) -> CommandResult {
   CommandResult { exit_code, stderr: "error: {message}\n" }
@@ -51,6 +59,49 @@ test "the examples of ranges" with scenarios {
     site = "station a 1 1 1 1 1.004 1.5\nwall 0.2 0.5\nstation b 1 1 1 1 - 1.4\n"
     expect run_on("ranges", site) == printed("station a 1.01 1.20\nstation b 1.21 1.40\n")
     expect run_on("ranges", blocked_site) == refused(5, "infeasible: station b")
+  })
+}
+
+test "the examples of check" with scenarios {
+  with_tool(() => {
+    expect run_check(wall_site, "station b 2.00\nstation a 1.2\n")
+      == printed("cut 0.0000\nfill 12.0000\nnet 12.0000\ncost 12.000000\nexcess 2.000000\n")
+    expect run_command("check s.txt -", input: "station a 0.00\nstation b 2.00\n")
+      == breached("above a b\ncut 0.0000\nfill 0.0000\nnet 0.0000\ncost 0.000000\n")
+    expect run_check("station a 1 0 1 1\nwall 0 1\nstation b 1 0 1 1\n", "station a 0\n")
+      == refused(4, "missing: p.txt: station b has no elevation")
+  })
+}
+
+test "checking against an infeasible site lists breaches" with scenarios {
+  with_tool(() => {
+    site = "station a 1 0 1 1 60 -\nwall 0 1\nstation b 0 0 1 1\n"
+    expect run_check(site, "station a 55\nstation b -51\n") == breached(
+      "low a\nhigh a\nbelow a b\nlow b\n"
+        + "cut 0.0000\nfill 55.0000\nnet 55.0000\ncost 55.000000\n"
+    )
+  })
+}
+
+test "a plan's lines are checked in the order of R12" with scenarios {
+  (plan, message) = each(
+    ("excess 0", "malformed: p.txt: line 1: expected station"),
+    ("cost\nstation !", "missing: p.txt: line 2: too few fields"),
+    ("station ! 99999", "malformed: p.txt: line 1: NAME must be 1 to 20 letters, digits, - or _"),
+    ("station c 1.000", "malformed: p.txt: line 1: ELEV has more than 2 places"),
+    ("station c 10000.01", "limit: p.txt: line 1: ELEV is out of range"),
+    ("station c -1000.01", "limit: p.txt: line 1: ELEV is out of range"),
+    ("station A 10000", "unknown: p.txt: line 1: the site has no station A"),
+    ("station a -1000 é\nstation a 1", "malformed: p.txt: line 2: station a is repeated"),
+    ("wall é", "missing: p.txt: station a has no elevation"),
+  )
+  with_tool(() => { expect run_check(wall_site, plan) == refused(4, message) })
+}
+
+test "the whole site is validated before the plan is opened" with scenarios {
+  with_tool(() => {
+    expect run_command("check - none.txt", input: "station a 1 0 1 1\nwall 0 1")
+      == refused(4, "missing: -: the site ends in a link")
   })
 }
 

@@ -1,4 +1,5 @@
 // Writes what the commands print.
+import ./breaches { Breach }
 import ./chain { Centimetres, Span }
 import ./earthwork { Totals }
 import ./site { Site }
@@ -24,6 +25,23 @@ pub fn ranges(site: Site, spans: [Span]) -> Text {
   }
 
   text
+}
+
+pub fn passed_check(totals: Totals, least_cost: i128) -> Text {
+  total_lines(totals) + "excess {fixed(totals.cost - least_cost, 6)}\n"
+}
+
+pub fn failed_check(site: Site, found: [Breach], totals: Totals) -> Text {
+  var text = ""
+  for breach in found {
+    name = site.names[breach.station]
+    text.add(match breach.kind {
+      :low | :high => "{breach.kind.name} {name}\n"
+      :below | :above => "{breach.kind.name} {name} {site.names[breach.station + 1]}\n"
+    })
+  }
+
+  text + total_lines(totals)
 }
 
 fn total_lines(totals: Totals) -> Text {
