@@ -1,6 +1,10 @@
 # Notes
 
 ## Open questions about the spec
+- P7 contradicts R10 when a range ends at the station's own LOW or HIGH. `station a 0 0 0 0 - 0` has
+  the range -50.00 to 0.00, yet setting both bounds to 0.01 is feasible, since that replaces the
+  HIGH which ended the range. We follow R10 and the example of `ranges`. P7 holds for every end that
+  something other than the station's own bound holds.
 - Limits says that a total cost fits 64 bits. That holds for feasible plans only: `check` accepts
   elevations up to 10,500 m from the ground, which can cost 5.25 × 10^20 millionths. We print such
   totals exactly, and don't refuse the plan.

@@ -1,5 +1,6 @@
 // These tests run the real main on a simulated machine.
 import server/scenarios { CommandResult, run_command, start_command, write_file }
+import ./sample_sites { Metres, Pieces, Pin, site_text }
 
 fn with_tool(scene: fn()) { scenarios.run(main, autostart: false, scene) }
 
@@ -132,5 +133,51 @@ test "output that can't be written is a failure" with scenarios {
     process = start_command("solve s.txt")
     process.close_output()
     expect process.wait_for_exit(1m) == 3
+  })
+}
+
+test "P6: check passes what solve prints, with no excess" (pieces: Pieces) with scenarios {
+  with_tool(() => {
+    solved = run_on("solve", site_text(pieces))
+    expect solved.exit_code == 0
+    totals = solved.stdout.lines().last_items(4).join("\n")
+    expect run_command("check s.txt -", input: solved.stdout)
+      == printed("{totals}\nexcess 0.000000\n")
+  })
+}
+
+// The last two fields of a station's line, in millimetres: LOW and HIGH, or LOWEST and HIGHEST.
+fn ends_in(text: Str, station: Int) -> List<Int?> {
+  lines = text.lines()
+  line =
+    lines.first_where(line => line.starts_with("station s{station} ")) else panic("it has a line")
+  line.words().list().last_items(2).map(word => Metres.read(word).map(level => level.units))
+}
+
+test "P7: both ends of a range can be built, and nothing beyond them" (pieces: Pieces, pick: u8)
+    with scenarios {
+  station = Int(pick) % pieces.size
+  site = site_text(pieces)
+  with_tool(() => {
+    range = ends_in(run_on("ranges", site).stdout, station)
+    unbounded =
+      ends_in(run_on("ranges", site_text(pieces, Pin { station, level: none })).stdout, station)
+    for side, outward in [-10, 10] {
+      end = range[side] else panic("a range has two ends")
+      expect run_on("solve", site_text(pieces, Pin { station, level: end })).exit_code == 0
+
+      // Pinning replaces the station's own bound, so it frees an end that only that bound held.
+      is_at_own_bound = ends_in(site, station)[side] is some(bound) and (bound - end).abs() < 10
+      is_freed = is_at_own_bound and unbounded[side] != end
+      beyond = run_on("solve", site_text(pieces, Pin { station, level: end + outward }))
+      expect beyond.exit_code == if is_freed { 0 } else { 5 }
+    }
+  })
+}
+
+test "a range keeps to its station's own bounds, as R10 says and P7 overlooks" with scenarios {
+  with_tool(() => {
+    expect run_on("ranges", "station a 0 0 0 0 - 0") == printed("station a -50.00 0.00\n")
+    expect run_on("solve", "station a 0 0 0 0 0.01 0.01").exit_code == 0
   })
 }

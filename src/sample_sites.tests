@@ -1,0 +1,64 @@
+// Builds feasible sites from generated values, by putting limits around a hidden plan.
+import ./units { Area, Weight }
+
+pub type Metres = Decimal(3)
+type Tenths = Decimal(1)
+type Hundredths = Decimal(2)
+
+pub type Move = Int where -50_000 <= it <= 50_000  // millimetres
+pub type Rise = Int where -1000 <= it <= 1000  // centimetres
+pub type Room = Int where 0 <= it <= 30_000  // millimetres between the hidden plan and a limit
+
+// A station, and the link in front of it.
+pub data Piece {
+  is_wall: Bool,
+  rise: Rise,
+  rise_room: (Room, Room),
+  move: Move,
+  area: Area,
+  weights: (Weight, Weight),
+  room_below: Room?,
+  room_above: Room?,
+}
+
+pub type Pieces = List<Piece> where 1 <= it.size <= 12
+
+// Sets LOW and HIGH of one station both to `level`, in millimetres, or to `-` if that's none.
+pub data Pin { station: Int, level: Int? }
+
+pub fn site_text(pieces: [Piece], pin: Pin? = none) -> Text {
+  var text = "", level = 0
+  for at, piece in pieces {
+    if at > 0 {
+      rise = 10 * if piece.is_wall { piece.rise.abs() } else { piece.rise }
+      level += rise
+      text.add(link_line(piece.is_wall, rise - piece.rise_room.0, rise + piece.rise_room.1))
+    }
+
+    bounds = if pin is some(pinned) and pinned.station == at {
+      "{bound(pinned.level)} {bound(pinned.level)}"
+    } else {
+      low = bound(piece.room_below.map(room => level - room))
+      "{low} {bound(piece.room_above.map(room => level + room))}"
+    }
+
+    ground = Metres.units(level - piece.move)
+    weights = "{Hundredths.units(piece.weights.0)} {Hundredths.units(piece.weights.1)}"
+    text.add("station s{at} {Tenths.units(piece.area)} {ground} {weights} {bounds}\n")
+  }
+
+  text
+}
+
+fn link_line(is_wall: Bool, least: Int, greatest: Int) -> Text {
+  if is_wall {
+    return "wall {Metres.units(max(least, 0))} {Metres.units(greatest)}\n"
+  }
+
+  // Over 70 m, a hundredth of a percent is 7 mm.
+  "grade 70 {Hundredths.units(least.floor_div(7))} {Hundredths.units(greatest.ceil_div(7))}\n"
+}
+
+fn bound(level: Int?) -> Text {
+  if level is some(millimetres) { Metres.units(millimetres).text() } else { "-" }
+}
