@@ -67,6 +67,7 @@ fn Problem.targets(self) -> List<Centimetres> {
 
   var targets = @ranges.map(range => range.least)
   for station in reverse 0..@stations.size {
+    // The targets behind are final, and the others are placeholders within their ranges.
     invariant stays_within(@ranges, targets), are_targets_from(station, self, targets)
 
     spec before = targets
@@ -88,6 +89,8 @@ fn Problem.find_target(self, targets: [Centimetres], station: Int) -> Centimetre
   var low = range.least, high = range.greatest
   while low < high {
     invariant range.least <= low <= high <= range.greatest
+
+    // The cost is still falling just below `low`, and has stopped falling at `high`.
     invariant low == range.least or step_cost(self, targets, station, low - 1) < 0
     invariant high == range.greatest or step_cost(self, targets, station, high) >= 0
 
@@ -132,7 +135,6 @@ fn Problem.follow(self, targets: [Centimetres]) -> List<Centimetres> {
   for front, link in @links {
     invariant plan.size == front + 1, plan[0] == targets[0]
     invariant every i in 0..=front { @ranges[i].has(plan[i]) }
-    invariant every i in 0..front { plan[i + 1] == nearest(@links[i], plan[i], targets[i + 1]) }
 
     plan.push(nearest_across(link, plan[front], targets[front + 1]))
   }

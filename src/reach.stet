@@ -52,8 +52,6 @@ pub fn ranges(windows: [Span], links: [Span]) -> List<Span>? {
 
   // Keep only the elevations from which the station behind can be reached too.
   for station in reverse 0..links.size {
-    invariant spans.size == windows.size
-    invariant every i in 0..station { spans[i] == reachable[i] }
     invariant every i in station..spans.size {
       reachable[i].least <= spans[i].least <= spans[i].greatest <= reachable[i].greatest
     }
@@ -96,9 +94,6 @@ fn reachable_sets(windows: [Span], links: [Span]) -> List<Span> {
   var sets = List<Span>()
   for station, window in windows {
     invariant sets.size == station, are_reachable(windows, links, sets)
-    invariant every plan: List<Int> {
-      if meets_first(station, windows, links, plan) { stays_within(sets, plan) }
-    }
 
     if sets.last() is some(front) {
       link = links[station - 1]

@@ -77,8 +77,6 @@ proof fn storing_a_target_keeps_the_rest(problem: Problem, before: [Int], after:
 
   prove every i in at..after.size { is_target(problem, after, i, after[i]) } by {
     only_targets_behind_matter(problem, before, after, i, after[i] - 1)
-    only_targets_behind_matter(problem, before, after, i, after[i])
-    only_targets_behind_matter(problem, before, after, i, after[i] + 1)
   }
 }
 
@@ -103,7 +101,6 @@ proof fn following_is_convex(problem: Problem, targets: [Int], at: Int, low: Int
     high_back = nearest(link, high, target)
     low_moves = nearest(link, low + 1, target) != low_back
     high_moves = nearest(link, high + 1, target) != high_back
-    prove is_target(problem, targets, at + 1, target)
     if low_moves and high_moves {
       following_is_convex(problem, targets, at + 1, low_back, high_back)
     } else if low_moves {
@@ -120,8 +117,6 @@ proof fn cost_falls_to_target(problem: Problem, targets: [Int], at: Int, low: In
   decreases high - low
   claim cost_of_following(problem, targets, at, low) > cost_of_following(problem, targets, at, high)
 
-  prove is_target(problem, targets, at, targets[at])
-
   following_is_convex(problem, targets, at, low, targets[at] - 1)
   if low + 1 < high { cost_falls_to_target(problem, targets, at, low + 1, high) }
 }
@@ -132,8 +127,6 @@ proof fn cost_rises_from_target(problem: Problem, targets: [Int], at: Int, low: 
   decreases high - low
   claim cost_of_following(problem, targets, at, low)
     <= cost_of_following(problem, targets, at, high)
-
-  prove is_target(problem, targets, at, targets[at])
 
   following_is_convex(problem, targets, at, targets[at], low)
   if low + 1 < high { cost_rises_from_target(problem, targets, at, low + 1, high) }
@@ -180,10 +173,6 @@ proof fn going_lower_costs_more(
   require 0 <= at < other.size, is_first_lower_at(at, other, chosen)
   claim plan_cost(problem.stations, other) > plan_cost(problem.stations, chosen)
 
-  prove chosen[at] <= targets[at] by {
-    if at > 0 { prove other[at - 1] == chosen[at - 1] }
-  }
-
   cost_falls_to_target(problem, targets, at, other[at], chosen[at])
   no_tail_is_cheaper(problem, targets, other, at)
   followed_tail_cost(problem, targets, chosen, at)
@@ -196,6 +185,7 @@ proof fn nothing_beats_following(problem: Problem, targets: [Int], chosen: [Int]
   require is_feasible(problem.ranges, problem.links, other)
   claim not beats(problem.stations, other, chosen)
 
+  // Starting on either side of the first target saves nothing.
   if other[0] < chosen[0] {
     cost_falls_to_target(problem, targets, 0, other[0], chosen[0])
   }
