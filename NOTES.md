@@ -25,3 +25,8 @@
    same totals and no excess (P5, P6).
 6. Both ends of a printed range can be built, and nothing beyond them can (R10, P7).
 7. Every printed volume and cost is exact (R1, R6).
+
+## Other rules
+- A CR that isn't just before an LF is part of a field, even at the very end of a file. So is a
+  byte-order mark.
+- Reading stops at the first bad line, so that line is reported even if the rest can't be read.
