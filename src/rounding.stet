@@ -1,4 +1,7 @@
 // Rounds the limits as written inward, to whole centimetres (R2 to R4).
+//
+// Each end has a claim of its own, because `check` says which end a plan breaks even when the span
+// is empty (R9). A claim about `has` alone would let one empty span stand for any other.
 import ./chain { Span }
 import ./units { Height, Level, Run, Slope }
 
@@ -13,6 +16,16 @@ pub fn window(ground: Level, low: Level?, high: Level?) -> Span {
         and (if high is some(bound) { 10 * z <= bound }))
   }
 
+  claim every z: Int {
+    (z < result.least) == (10 * z < ground - 50_000 or (low is some(bound) and 10 * z < bound))
+  }
+
+  claim every z: Int {
+    (z > result.greatest) == (10 * z > ground + 50_000 or (high is some(bound) and 10 * z > bound))
+  }
+
+  claim never panics
+
   var lowest = ground - max_move_millimetres, highest = ground + max_move_millimetres
   if low is some(bound) { lowest = max(lowest, bound) }
   if high is some(bound) { highest = min(highest, bound) }
@@ -21,6 +34,9 @@ pub fn window(ground: Level, low: Level?, high: Level?) -> Span {
 
 pub fn wall_rises(least: Height, greatest: Height) -> Span {
   claim every rise: Int { result.has(rise) == (least <= 10 * rise <= greatest) }
+  claim every rise: Int { (rise < result.least) == (10 * rise < least) }
+  claim every rise: Int { (rise > result.greatest) == (10 * rise > greatest) }
+  claim never panics
 
   Span { least: least.ceil_div(10), greatest: greatest.floor_div(10) }
 }
@@ -29,6 +45,11 @@ pub fn grade_rises(run: Run, least: Slope, greatest: Slope) -> Span {
   // P3
   claim every rise: Int {
     result.has(rise) == (run * least <= 100_000 * rise <= run * greatest)
+  }
+
+  claim every rise: Int { (rise < result.least) == (100_000 * rise < run * least) }
+  claim every rise: Int {
+    (rise > result.greatest) == (100_000 * rise > run * greatest)
   }
 
   claim never panics
