@@ -1,5 +1,6 @@
 // What a written number means, as the spec defines it. Only claims use this, so it shares nothing
 // with the code that reads and prints numbers.
+part proofs/numerals
 
 // The number that `text` spells, in units of its last allowed place, or none if it's malformed.
 pub spec fn number_in(text: [u8], places: Int) -> Int? {
@@ -21,27 +22,26 @@ spec fn digits_in(text: [u8]) -> Int? {
   value_of_digits(text, 10)
 }
 
-pub proof fn value_of_joined_digits(front: [u8], back: [u8]) {
-  claim value_of_digits(front + back, 10)
-    == value_of_digits(front, 10) * 10.power(back.size) + value_of_digits(back, 10)
-
-  if back.size > 0 { value_of_joined_digits(front, back[..back.size - 1]) }
+// How a number is printed, given in units of its last place.
+pub spec fn numeral(units: Int, places: Int) -> [u8] {
+  sign: [u8] = if units < 0 { ['-'] } else { [] }
+  scale = 10.power(places)
+  sign + decimal(units.abs() / scale) + ['.'] + zero_padded(units.abs() % scale, places)
 }
 
-pub proof fn value_of_zeros(zeros: [u8]) {
-  require every c in zeros { c == '0' }
-  claim value_of_digits(zeros, 10) == 0
-}
+// A printed number reads back as exactly the same number.
+pub proof fn numeral_reads_back(units: Int, places: Int) {
+  require places >= 1
+  claim number_in(numeral(units, places), places) == units
 
-// Dropping the point and filling the places with zeros gives the number in units of the last place.
-pub proof fn value_without_point(whole: [u8], fraction: [u8], zeros: [u8]) {
-  require every c in zeros { c == '0' }
-  claim value_of_digits(whole + fraction + zeros, 10)
-    == value_of_digits(whole, 10) * 10.power(fraction.size + zeros.size)
-      + value_of_digits(fraction, 10) * 10.power(zeros.size)
-
-  value_of_joined_digits(whole, fraction)
-  value_of_joined_digits(whole + fraction, zeros)
-  value_of_zeros(zeros)
-  power_of_sum(10, fraction.size, zeros.size)
+  number = units.abs()
+  scale = 10.power(places)
+  point_splits_digits(number, places)
+  whole = decimal(number / scale)
+  fraction = zero_padded(number % scale, places)
+  decimal_back(number / scale)
+  padded_value(number % scale, places)
+  prove fraction.size == places
+  prove (whole + ['.'] + fraction).find('.') == whole.size
+  prove unsigned_in(whole + ['.'] + fraction, places) == number
 }

@@ -2,6 +2,7 @@
 import ./breaches { Breach }
 import ./chain { Centimetres, Span }
 import ./earthwork { Totals }
+import ./numerals { digits_are_one_byte_each, numeral, point_splits_digits }
 import ./site { Site }
 
 pub fn solution(site: Site, plan: [Centimetres]) -> Text {
@@ -53,8 +54,14 @@ fn total_lines(totals: Totals) -> Text {
 
 // Writes a number that's given in units of its last place. A Decimal is too narrow for a cost.
 fn fixed(units: i128, places: Size) -> Text {
+  require places >= 1
+  claim result.bytes == numeral(units, places)
+
   sign = if units < 0 { "-" } else { "" }
   digits = units.abs().text().pad_start(places + 1, '0')
   point = digits.size - places
+  proof digits_are_one_byte_each(decimal(units.abs()))
+  prove digits.bytes == zero_padded(units.abs(), places + 1)
+  proof point_splits_digits(units.abs(), places)
   "{sign}{digits[..point]}.{digits[point..]}"
 }
