@@ -26,8 +26,8 @@ pub fn Station.cost_at(self, elevation: Centimetres) -> Int {
 
 pub fn totals(stations: [Station], plan: [Centimetres]) -> Totals {
   require plan.size == stations.size
-  claim result.cut == range_list(0, plan.size).sum(i => cut_volume(stations[i], plan[i]))
-  claim result.fill == range_list(0, plan.size).sum(i => fill_volume(stations[i], plan[i]))
+  claim result.cut == plan_cut(stations, plan)
+  claim result.fill == plan_fill(stations, plan)
   claim result.cost == plan_cost(stations, plan)
   claim never panics
 
@@ -52,6 +52,18 @@ pub spec fn fill_volume(station: Station, elevation: Int) -> Int {
 pub spec fn station_cost(station: Station, elevation: Int) -> Int {
   station.cut_weight * cut_volume(station, elevation)
     + station.fill_weight * fill_volume(station, elevation)
+}
+
+pub spec fn plan_cut(stations: [Station], plan: [Int]) -> Int {
+  require plan.size == stations.size
+
+  range_list(0, stations.size).sum(i => cut_volume(stations[i], plan[i]))
+}
+
+pub spec fn plan_fill(stations: [Station], plan: [Int]) -> Int {
+  require plan.size == stations.size
+
+  range_list(0, stations.size).sum(i => fill_volume(stations[i], plan[i]))
 }
 
 pub spec fn plan_cost(stations: [Station], plan: [Int]) -> Int {

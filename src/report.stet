@@ -2,12 +2,18 @@
 import ./breaches { Breach }
 import ./chain { Centimetres, Span }
 import ./earthwork { Totals }
+import ./layout
 import ./numerals { digits_are_one_byte_each, numeral, point_splits_digits }
 import ./site { Site }
 
 pub fn solution(site: Site, plan: [Centimetres]) -> Text {
+  require plan.size == site.stations.size
+  claim result.bytes == layout.solution_text(site, plan)
+
   var text = ""
   for at, elevation in plan {
+    invariant text.bytes == layout.chain_lines(site, plan, at)
+
     if at > 0 {
       text.add("{site.link_kinds[at - 1].name} {fixed(elevation - plan[at - 1], 2)}\n")
     }
@@ -20,8 +26,13 @@ pub fn solution(site: Site, plan: [Centimetres]) -> Text {
 }
 
 pub fn ranges(site: Site, spans: [Span]) -> Text {
+  require spans.size == site.stations.size
+  claim result.bytes == layout.ranges_text(site, spans)
+
   var text = ""
   for at, span in spans {
+    invariant text.bytes == layout.ranges_text(site, spans[..at])
+
     text.add("station {site.names[at]} {fixed(span.least, 2)} {fixed(span.greatest, 2)}\n")
   }
 
@@ -29,12 +40,21 @@ pub fn ranges(site: Site, spans: [Span]) -> Text {
 }
 
 pub fn passed_check(totals: Totals, least_cost: i128) -> Text {
+  claim result.bytes
+    == layout.sums_text(totals.cut, totals.fill, totals.cost)
+      + layout.excess_text(totals.cost - least_cost)
+
   total_lines(totals) + "excess {fixed(totals.cost - least_cost, 6)}\n"
 }
 
 pub fn failed_check(site: Site, found: [Breach], totals: Totals) -> Text {
+  claim result.bytes
+    == layout.breaches_text(site, found) + layout.sums_text(totals.cut, totals.fill, totals.cost)
+
   var text = ""
-  for breach in found {
+  for at, breach in found {
+    invariant text.bytes == layout.breaches_text(site, found[..at])
+
     name = site.names[breach.station]
     text.add(match breach.kind {
       :low | :high => "{breach.kind.name} {name}\n"
@@ -46,6 +66,8 @@ pub fn failed_check(site: Site, found: [Breach], totals: Totals) -> Text {
 }
 
 fn total_lines(totals: Totals) -> Text {
+  claim result.bytes == layout.sums_text(totals.cut, totals.fill, totals.cost)
+
   "cut {fixed(totals.cut, 4)}\n"
     + "fill {fixed(totals.fill, 4)}\n"
     + "net {fixed(totals.fill - totals.cut, 4)}\n"
