@@ -29,6 +29,7 @@ pub fn totals(stations: [Station], plan: [Centimetres]) -> Totals {
   claim result.cut == plan_cut(stations, plan)
   claim result.fill == plan_fill(stations, plan)
   claim result.cost == plan_cost(stations, plan)
+  claim result.cut >= 0, result.fill >= 0, result.cost >= 0
   claim never panics
 
   var sums = Totals { cut: 0, fill: 0, cost: 0 }

@@ -17,15 +17,26 @@ pub spec fn chain_lines(site: Site, plan: [Int], count: Int) -> [u8] {
 
   if count == 0 { return [] }
   at = count - 1
-  move = 10 * plan[at] - site.stations[at].ground
-  station = station_line(site.names[at], numeral(plan[at], 2), numeral(move, 3))
-  if at == 0 { return station }
+  chain_lines(site, plan, at) + link_before(site, plan, at) + station_at(site, plan, at)
+}
+
+pub spec fn link_before(site: Site, plan: [Int], at: Int) -> [u8] {
+  require plan.size == site.stations.size, 0 <= at < plan.size
+
+  if at == 0 { return [] }
   keyword = match site.link_kinds[at - 1] {
     :grade => "grade"
     :wall => "wall"
   }
 
-  chain_lines(site, plan, at) + line(keyword, numeral(plan[at] - plan[at - 1], 2)) + station
+  line(keyword, numeral(plan[at] - plan[at - 1], 2))
+}
+
+pub spec fn station_at(site: Site, plan: [Int], at: Int) -> [u8] {
+  require plan.size == site.stations.size, 0 <= at < plan.size
+
+  move = 10 * plan[at] - site.stations[at].ground
+  station_line(site.names[at], numeral(plan[at], 2), numeral(move, 3))
 }
 
 pub spec fn ranges_text(site: Site, spans: [Span]) -> [u8] {

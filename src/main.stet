@@ -2,12 +2,14 @@
 import io
 import system { Setting }
 import unix { Stderr }
-import ./breaches
-import ./chain { Centimetres }
+import ./answers { are_breaches, are_ranges, can_be_built, is_best, is_first_blocked, meets_limits }
+import ./breaches { Breach }
+import ./chain { Centimetres, Span }
 import ./chooser
-import ./earthwork
+import ./earthwork { plan_cost }
 import ./failure { Failure }
 import ./input
+import ./layout
 import ./reach
 import ./report
 import ./site { Site }
@@ -38,17 +40,67 @@ fn run(arguments: [Setting]) -> u8 {
 }
 
 fn solve(site: Site) {
+  claim if succeeds {
+    any plan: List<Centimetres> {
+      is_best(site, plan) and io.printed() == layout.solution_text(site, plan)
+    }
+  }
+
+  claim if can_be_built(site) { succeeds or fails :unwritable(_) }
+  claim if not can_be_built(site) {
+    fails :infeasible(name) and is_first_blocked(site, name) and io.printed() == []
+  }
+
+  claim never panics
+
   plan = chooser.choose(site.stations, site.links) else fail infeasible(site)
   print(report.solution(site, plan))
 }
 
 fn ranges(site: Site) {
+  claim if succeeds {
+    any spans: List<Span> {
+      are_ranges(site, spans) and io.printed() == layout.ranges_text(site, spans)
+    }
+  }
+
+  claim if can_be_built(site) { succeeds or fails :unwritable(_) }
+  claim if not can_be_built(site) {
+    fails :infeasible(name) and is_first_blocked(site, name) and io.printed() == []
+  }
+
+  claim never panics
+
   spans = reach.ranges(site.windows(), site.links) else fail infeasible(site)
   print(report.ranges(site, spans))
 }
 
 // Returns the exit code, which is 1 if the plan has a breach.
 fn check_plan(site: Site, plan: [Centimetres]) -> u8 {
+  require plan.size == site.stations.size
+  claim succeeds or fails :unwritable(_)
+  claim if succeeds {
+    result == if meets_limits(site, plan) { 0 } else { 1 }
+  }
+
+  claim if succeeds and meets_limits(site, plan) {
+    any best: List<Centimetres> {
+      is_best(site, best)
+        and io.printed()
+          == layout.totals_text(site, plan)
+            + layout.excess_text(plan_cost(site.stations, plan) - plan_cost(site.stations, best))
+    }
+  }
+
+  claim if succeeds and not meets_limits(site, plan) {
+    any found: List<Breach> {
+      are_breaches(site, plan, found)
+        and io.printed() == layout.breaches_text(site, found) + layout.totals_text(site, plan)
+    }
+  }
+
+  claim never panics
+
   found = breaches.list(site.windows(), site.links, plan)
   totals = earthwork.totals(site.stations, plan)
   if not found.is_empty() {
@@ -62,6 +114,8 @@ fn check_plan(site: Site, plan: [Centimetres]) -> u8 {
 }
 
 fn infeasible(site: Site) -> Failure {
+  claim result is :infeasible(name) and is_first_blocked(site, name)
+
   blocked = reach.first_blocked(site.windows(), site.links)
     else panic("an infeasible site has a blocked station")
   :infeasible(site.names[blocked])

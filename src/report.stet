@@ -18,6 +18,8 @@ pub fn solution(site: Site, plan: [Centimetres]) -> Text {
       text.add("{site.link_kinds[at - 1].name} {fixed(elevation - plan[at - 1], 2)}\n")
     }
 
+    // Taking the two lines one at a time keeps the proof's search short.
+    prove text.bytes == layout.chain_lines(site, plan, at) + layout.link_before(site, plan, at)
     move = site.stations[at].move_to(elevation)
     text.add("station {site.names[at]} {fixed(elevation, 2)} {fixed(move, 3)}\n")
   }
