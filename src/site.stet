@@ -2,6 +2,7 @@
 import ./chain { Span }
 import ./earthwork { Station }
 import ./fields { Fault, out_of_range, read_name, read_number }
+import ./line_rules
 import ./lines { Field }
 import ./rounding
 import ./units { Area, Height, Level, Run, Slope, Weight }
@@ -29,10 +30,47 @@ pub type SiteReader {
   link_kinds: List<LinkKind> = [],
   links: List<Span> = [],
 }
+  claim @names.size == @stations.size, @link_kinds.size == @links.size
+  claim @links.size <= @stations.size <= @links.size + 1
+  claim @stations.size <= 500
+  claim every i in 0..@names.size {
+    every j in 0..i { @names[j] != @names[i] }
+  }
 
 pub fn SiteReader.new() -> SiteReader { SiteReader {} }
 
 pub fn SiteReader.add_line(edit self, keyword: [u8], values: [Field]) {
+  spec first_fault = line_rules.site_line_fault(old @names, old @links.size, keyword, values)
+  claim succeeds == (first_fault is none)
+  claim if fails Fault(fault) { fault.kind == first_fault }
+
+  // A line adds just what it says, and leaves the earlier ones alone.
+  claim if succeeds and keyword == "station" {
+    @names.last() is some(name)
+      and @stations.last() is some(station)
+      and name.bytes == values[0]
+      and line_rules.describes_station(values, station)
+      and @names == old @names + [name]
+      and @stations == old @stations + [station]
+      and @links == old @links
+      and @link_kinds == old @link_kinds
+  }
+
+  claim if succeeds and keyword != "station" {
+    @link_kinds.last() is some(kind)
+      and @links.last() is some(rises)
+      and match kind {
+        :grade => keyword == "grade" and line_rules.describes_grade(values, rises)
+        :wall => keyword == "wall" and line_rules.describes_wall(values, rises)
+      }
+      and @link_kinds == old @link_kinds + [kind]
+      and @links == old @links + [rises]
+      and @names == old @names
+      and @stations == old @stations
+  }
+
+  claim never panics
+
   if keyword == "station" {
     @add_station(values)
   } else if keyword == "grade" {
@@ -45,6 +83,12 @@ pub fn SiteReader.add_line(edit self, keyword: [u8], values: [Field]) {
 }
 
 pub fn SiteReader.finish(take self) -> Site {
+  claim succeeds == (@stations.size == @links.size + 1)
+  claim if fails Fault(fault) { fault.kind == :missing }
+  claim if succeeds {
+    result == Site { names: @names, stations: @stations, link_kinds: @link_kinds, links: @links }
+  }
+
   if @stations.is_empty() { fail Fault(:missing, "the site has no station") }
   if @needs_station() { fail Fault(:missing, "the site ends in a link") }
   Site { names: @names, stations: @stations, link_kinds: @link_kinds, links: @links }

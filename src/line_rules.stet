@@ -1,0 +1,111 @@
+// Which lines the two files may have, and what they say (R11, R12). Only claims use this, so the
+// places and ranges are taken from the spec's table again, and not from the code's types.
+import ./chain { Span }
+import ./earthwork { Station }
+import ./fields { FaultKind, is_name }
+import ./lines { Field }
+import ./numerals { number_in }
+
+// The first fault of a site's line, after `link_count` links and the stations in `names`.
+pub spec fn site_line_fault(
+  names: [Text],
+  link_count: Int,
+  keyword: [u8],
+  values: [Field],
+) -> FaultKind? {
+  follows_station = names.size != link_count
+  if keyword == "station" and not follows_station { return station_fault(names, values) }
+  if keyword == "grade" and follows_station { return grade_fault(values) }
+  if keyword == "wall" and follows_station { return wall_fault(values) }
+  :malformed
+}
+
+pub spec fn station_fault(names: [Text], values: [Field]) -> FaultKind? {
+  if values.size < 5 or values.size == 6 { return :missing }
+  if values.size > 7 or not is_name(values[0]) { return :malformed }
+  number_fault(values[1], 1, 0, 1_000_000)
+    else level_fault(values[2])
+    else number_fault(values[3], 2, 0, 100_000)
+    else number_fault(values[4], 2, 0, 100_000)
+    else bounds_fault(values[5..])
+    else fault_if(any name in names { name.bytes == values[0] }, :malformed)
+    else fault_if(names.size == 500, :limit)
+}
+
+pub spec fn bounds_fault(bounds: [Field]) -> FaultKind? {
+  [low, high] = bounds else return none
+  (if low == "-" { none } else { level_fault(low) })
+    else (if high == "-" { none } else { level_fault(high) })
+    else order_fault(low, high, 3)
+}
+
+pub spec fn grade_fault(values: [Field]) -> FaultKind? {
+  if values.size < 3 { return :missing }
+  if values.size > 3 { return :malformed }
+  number_fault(values[0], 3, 1, 1_000_000)
+    else number_fault(values[1], 2, -10_000, 10_000)
+    else number_fault(values[2], 2, -10_000, 10_000)
+    else order_fault(values[1], values[2], 2)
+}
+
+pub spec fn wall_fault(values: [Field]) -> FaultKind? {
+  if values.size < 2 { return :missing }
+  if values.size > 2 { return :malformed }
+  number_fault(values[0], 3, 0, 50_000)
+    else number_fault(values[1], 3, 0, 50_000)
+    else order_fault(values[0], values[1], 3)
+}
+
+spec fn level_fault(field: [u8]) -> FaultKind? { number_fault(field, 3, -500_000, 9_000_000) }
+
+spec fn number_fault(field: [u8], places: Int, least: Int, greatest: Int) -> FaultKind? {
+  number = number_in(field, places) else return :malformed
+  fault_if(number < least or number > greatest, :limit)
+}
+
+spec fn order_fault(first: [u8], second: [u8], places: Int) -> FaultKind? {
+  fault_if((try number_in(first, places)) > (try number_in(second, places)), :malformed)
+}
+
+spec fn fault_if(is_wrong: Bool, kind: FaultKind) -> FaultKind? {
+  if is_wrong { kind } else { none }
+}
+
+// Whether `station` is the one that a line's values describe.
+pub spec fn describes_station(values: [Field], station: Station) -> Bool {
+  values.size >= 5
+    and number_in(values[1], 1) == station.area
+    and number_in(values[2], 3) == station.ground
+    and number_in(values[3], 2) == station.cut_weight
+    and number_in(values[4], 2) == station.fill_weight
+    and describes_window(station.ground, values[5..], station.window)
+}
+
+// R2. `bounds` is LOW and HIGH, or is empty.
+pub spec fn describes_window(ground: Int, bounds: [Field], window: Span) -> Bool {
+  low = if bounds is [field, _] { number_in(field, 3) } else { none }
+  high = if bounds is [_, field] { number_in(field, 3) } else { none }
+  lowest = ground - 50_000
+  highest = ground + 50_000
+  window.least == max(lowest, low else lowest).ceil_div(10)
+    and window.greatest == min(highest, high else highest).floor_div(10)
+}
+
+// R3
+pub spec fn describes_wall(values: [Field], rises: Span) -> Bool {
+  values.size == 2
+    and number_in(values[0], 3) is some(least)
+    and number_in(values[1], 3) is some(greatest)
+    and rises.least == least.ceil_div(10)
+    and rises.greatest == greatest.floor_div(10)
+}
+
+// R4
+pub spec fn describes_grade(values: [Field], rises: Span) -> Bool {
+  values.size == 3
+    and number_in(values[0], 3) is some(run)
+    and number_in(values[1], 2) is some(least)
+    and number_in(values[2], 2) is some(greatest)
+    and rises.least == (run * least).ceil_div(100_000)
+    and rises.greatest == (run * greatest).floor_div(100_000)
+}
