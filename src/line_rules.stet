@@ -1,6 +1,6 @@
 // Which lines the two files may have, and what they say (R11, R12). Only claims use this, so the
 // places and ranges are taken from the spec's table again, and not from the code's types.
-import ./chain { Span }
+import ./chain { Centimetres, Span }
 import ./earthwork { Station }
 import ./fields { FaultKind, is_name }
 import ./lines { Field }
@@ -20,7 +20,7 @@ pub spec fn site_line_fault(
   :malformed
 }
 
-pub spec fn station_fault(names: [Text], values: [Field]) -> FaultKind? {
+spec fn station_fault(names: [Text], values: [Field]) -> FaultKind? {
   if values.size < 5 or values.size == 6 { return :missing }
   if values.size > 7 or not is_name(values[0]) { return :malformed }
   number_fault(values[1], 1, 0, 1_000_000)
@@ -32,14 +32,14 @@ pub spec fn station_fault(names: [Text], values: [Field]) -> FaultKind? {
     else fault_if(names.size == 500, :limit)
 }
 
-pub spec fn bounds_fault(bounds: [Field]) -> FaultKind? {
+spec fn bounds_fault(bounds: [Field]) -> FaultKind? {
   [low, high] = bounds else return none
   (if low == "-" { none } else { level_fault(low) })
     else (if high == "-" { none } else { level_fault(high) })
     else order_fault(low, high, 3)
 }
 
-pub spec fn grade_fault(values: [Field]) -> FaultKind? {
+spec fn grade_fault(values: [Field]) -> FaultKind? {
   if values.size < 3 { return :missing }
   if values.size > 3 { return :malformed }
   number_fault(values[0], 3, 1, 1_000_000)
@@ -48,12 +48,38 @@ pub spec fn grade_fault(values: [Field]) -> FaultKind? {
     else order_fault(values[1], values[2], 2)
 }
 
-pub spec fn wall_fault(values: [Field]) -> FaultKind? {
+spec fn wall_fault(values: [Field]) -> FaultKind? {
   if values.size < 2 { return :missing }
   if values.size > 2 { return :malformed }
   number_fault(values[0], 3, 0, 50_000)
     else number_fault(values[1], 3, 0, 50_000)
     else order_fault(values[0], values[1], 3)
+}
+
+// The first fault of a plan's line. `elevations` has those read so far, beside the site's `names`.
+pub spec fn plan_line_fault(
+  names: [Text],
+  elevations: [Centimetres?],
+  keyword: [u8],
+  values: [Field],
+) -> FaultKind? {
+  require elevations.size == names.size
+
+  if keyword == "grade"
+      or keyword == "wall"
+      or keyword == "cut"
+      or keyword == "fill"
+      or keyword == "net"
+      or keyword == "cost" {
+    return none
+  }
+
+  if keyword != "station" { return :malformed }
+  if values.size < 2 { return :missing }
+  if not is_name(values[0]) { return :malformed }
+  if number_fault(values[1], 2, -100_000, 1_000_000) is some(kind) { return kind }
+  at = names.find_where(name => name.bytes == values[0]) else return :unknown
+  fault_if(elevations[at] is not none, :malformed)
 }
 
 spec fn level_fault(field: [u8]) -> FaultKind? { number_fault(field, 3, -500_000, 9_000_000) }
@@ -82,7 +108,7 @@ pub spec fn describes_station(values: [Field], station: Station) -> Bool {
 }
 
 // R2. `bounds` is LOW and HIGH, or is empty.
-pub spec fn describes_window(ground: Int, bounds: [Field], window: Span) -> Bool {
+spec fn describes_window(ground: Int, bounds: [Field], window: Span) -> Bool {
   low = if bounds is [field, _] { number_in(field, 3) } else { none }
   high = if bounds is [_, field] { number_in(field, 3) } else { none }
   lowest = ground - 50_000
