@@ -1,6 +1,8 @@
 // These tests run the real main on a simulated machine.
 import server/scenarios { CommandResult, run_command, start_command, write_file }
+import ./model
 import ./sample_sites { Metres, Pieces, Pin, site_text }
+import ./tight_sites
 
 fn with_tool(scene: fn()) { scenarios.run(main, autostart: false, scene) }
 
@@ -136,6 +138,15 @@ test "output that can't be written is a failure" with scenarios {
   })
 }
 
+test "solve and ranges print what the model does, or name the same station" (seed: u64)
+    with scenarios {
+  site = tight_sites.draw(seed).site
+  with_tool(() => {
+    expect run_on("solve", site) == model.solve(site)
+    expect run_on("ranges", site) == model.ranges(site)
+  })
+}
+
 test "P6: check passes what solve prints, with no excess" (pieces: Pieces) with scenarios {
   with_tool(() => {
     solved = run_on("solve", site_text(pieces))
@@ -180,4 +191,21 @@ test "a range keeps to its station's own bounds, as R10 says and P7 overlooks" w
     expect run_on("ranges", "station a 0 0 0 0 - 0") == printed("station a -50.00 0.00\n")
     expect run_on("solve", "station a 0 0 0 0 0.01 0.01").exit_code == 0
   })
+}
+
+// The model agrees trivially if the sites drift into one kind, such as blocked at the front.
+test "the drawn sites are often feasible, and are blocked at every position" {
+  var feasible = 0, blocked_at = Set<Int>()
+  for seed in 0..300 {
+    site = tight_sites.draw(u64(seed)).site
+    answer = model.ranges(site)
+    if answer.stdout.lines().size >= 3 { feasible += 1 }
+    if answer.stderr.words().last() is some(name) {
+      stations = site.lines().map(line => line.words().list()).filter(words => words.has("station"))
+      blocked_at.add(stations.find_where(words => words[1] == name) else panic("it has a line"))
+    }
+  }
+
+  expect feasible >= 50
+  expect blocked_at.keys().sorted() == [0, 1, 2, 3, 4, 5, 6]
 }

@@ -1,0 +1,154 @@
+// A slow, plain version of the commands, from the text of valid files to what's printed. It tries
+// every plan. It's written from SPEC.md, and must use none of the program's own code.
+import decimal
+import server/scenarios { CommandResult }
+
+data Limits { least: Int, greatest: Int }  // centimetres
+data Station { name: Text, area: Int, ground: Int, cut: Int, fill: Int, window: Limits }
+data Link { keyword: Text, rises: Limits }
+data Site { stations: List<Station> = [], links: List<Link> = [] }
+
+pub fn solve(site_text: Str) -> CommandResult {
+  site = read_site(site_text)
+  if site.refusal() is some(refusal) { return refusal }
+  plan = site.best_plan()
+  var stdout = ""
+  for at, station in site.stations {
+    move = 10 * plan[at] - station.ground
+    stdout.add("station {station.name} {decimal.text(plan[at], 2)} {decimal.text(move, 3)}\n")
+    if site.links.get(at) is some(link) {
+      stdout.add("{link.keyword} {decimal.text(plan[at + 1] - plan[at], 2)}\n")
+    }
+  }
+
+  CommandResult { stdout: stdout + site.totals(plan) }
+}
+
+pub fn ranges(site_text: Str) -> CommandResult {
+  site = read_site(site_text)
+  if site.refusal() is some(refusal) { return refusal }
+  plans = site.feasible_plans()
+  var stdout = ""
+  for at, station in site.stations {
+    taken = plans.map(plan => plan[at]).sorted()
+    lowest = decimal.text(taken[0], 2)
+    stdout.add("station {station.name} {lowest} {decimal.text(taken[taken.size - 1], 2)}\n")
+  }
+
+  CommandResult { stdout }
+}
+
+fn lines_of(text: Str) -> List<List<Str>> {
+  text.lines().map(line => line.cut('#').0.words().list()).filter(words => not words.is_empty())
+}
+
+fn number(word: Str, places: Int) -> Int { decimal.read(word, places) else panic("not a number") }
+
+// R1 to R4
+fn read_site(text: Str) -> Site {
+  var site = Site {}
+  for words in lines_of(text) {
+    match words {
+      ["wall", least, greatest] => {
+        rises = rounded(number(least, 3), number(greatest, 3), 10)
+        site.links.push(Link { keyword: "wall", rises })
+      }
+      ["grade", length, least, greatest] => {
+        run = number(length, 3)
+        rises = rounded(run * number(least, 2), run * number(greatest, 2), 100_000)
+        site.links.push(Link { keyword: "grade", rises })
+      }
+      else => site.stations.push(read_station(words))
+    }
+  }
+
+  site
+}
+
+fn read_station(words: [Str]) -> Station {
+  ground = number(words[3], 3)
+  var low = ground - 50_000, high = ground + 50_000
+  if words.size == 8 and words[6] != "-" { low = max(low, number(words[6], 3)) }
+  if words.size == 8 and words[7] != "-" { high = min(high, number(words[7], 3)) }
+  Station {
+    name: words[1],
+    area: number(words[2], 1),
+    ground,
+    cut: number(words[4], 2),
+    fill: number(words[5], 2),
+    window: rounded(low, high, 10),
+  }
+}
+
+fn rounded(least: Int, greatest: Int, centimetre: Int) -> Limits {
+  Limits { least: least.ceil_div(centimetre), greatest: greatest.floor_div(centimetre) }
+}
+
+// R8
+fn Site.refusal(self) -> CommandResult? {
+  var reached = @stations[0].window
+  for at, station in @stations {
+    if at > 0 { reached = @behind(at - 1, reached) }
+    if reached.is_empty() or (at > 0 and @links[at - 1].rises.is_empty()) {
+      return CommandResult { exit_code: 5, stderr: "error: infeasible: station {station.name}\n" }
+    }
+  }
+
+  none
+}
+
+fn Limits.is_empty(self) -> Bool { @least > @greatest }
+
+// Where the station behind station `at` can be, if that one is anywhere in `front`.
+fn Site.behind(self, at: Int, front: Limits) -> Limits {
+  window = @stations[at + 1].window
+  Limits {
+    least: max(window.least, front.least + @links[at].rises.least),
+    greatest: min(window.greatest, front.greatest + @links[at].rises.greatest),
+  }
+}
+
+// R5
+fn Site.feasible_plans(self) -> List<List<Int>> {
+  var plans: List<List<Int>> = []
+  for z in @stations[0].window.least..=@stations[0].window.greatest { plans.push([z]) }
+  for at in 0..@links.size {
+    var longer: List<List<Int>> = []
+    for plan in plans {
+      next = @behind(at, Limits { least: plan[at], greatest: plan[at] })
+      for z in next.least..=next.greatest { longer.push(plan + [z]) }
+    }
+
+    plans = longer
+  }
+
+  plans
+}
+
+// R7
+fn Site.best_plan(self) -> List<Int> {
+  costed = @feasible_plans().map(plan => (@earthwork(plan).cost, copy plan))
+  (costed.min() else panic("no plan is feasible")).1
+}
+
+data Earthwork { cut: i128 = 0, fill: i128 = 0, cost: i128 = 0 }
+
+// R6
+fn Site.earthwork(self, plan: [Int]) -> Earthwork {
+  var sums = Earthwork {}
+  for at, station in @stations {
+    cut = station.area * max(0, station.ground - 10 * plan[at])
+    fill = station.area * max(0, 10 * plan[at] - station.ground)
+    sums.cut += cut
+    sums.fill += fill
+    sums.cost += station.cut * cut + station.fill * fill
+  }
+
+  sums
+}
+
+fn Site.totals(self, plan: [Int]) -> Text {
+  sums = @earthwork(plan)
+  "cut {decimal.text(sums.cut, 4)}\nfill {decimal.text(sums.fill, 4)}\n"
+    + "net {decimal.text(sums.fill - sums.cut, 4)}\ncost {decimal.text(sums.cost, 6)}\n"
+}

@@ -1,0 +1,108 @@
+// Draws sites whose limits lie within a few centimetres of a hidden plan, so that the model can try
+// every plan. Some limits shut that plan out, so a site may be blocked at any station.
+import decimal
+import random { Rng }
+
+pub data Sample { site: Text }
+
+const names: List<Text> = ["a", "A", "b2", "-", "7", "wall", "Top_terrace-20-bytes"]
+
+pub fn draw(seed: u64) -> Sample {
+  var rng = random.new(seed), lines = List<List<Text>>()
+
+  // Half of the sites start near zero, where signs change.
+  var elevation = if rng.chance(0.5) { rng.between(-9, 9) } else { rng.between(-38_000, 888_000) }
+  for at, name in rng.sample(names, rng.between(1, names.size)) {
+    if at > 0 {
+      reach = one_of(edit rng, [3, 1000])
+      rise = rng.between(-reach, reach)
+      is_wall = rise >= 0 and rng.chance(0.7)
+      lines.push(if is_wall { wall(edit rng, 10 * rise) } else { grade(edit rng, 10 * rise) })
+      elevation += rise
+    }
+
+    lines.push(station(edit rng, name, 10 * elevation, is_tight: at == 0 or rng.chance(0.5)))
+  }
+
+  Sample { site: file_text(edit rng, lines) }
+}
+
+fn one_of<T: Copy>(edit rng: Rng, choices: [T]) -> T { choices[rng.below(choices.size)] }
+
+// Two limits in order, in millimetres, which mostly have `level` between them.
+fn limits_near(edit rng: Rng, level: Int) -> (Int, Int) {
+  if rng.chance(0.8) { return (level - rng.below(25), level + rng.below(25)) }
+  least = level + rng.between(-50, 50)
+  (least, least + rng.below(25))
+}
+
+// A tight station is held on both sides, by its bounds or by the 50 m that it may move.
+fn station(edit rng: Rng, name: Str, level: Int, is_tight: Bool) -> List<Text> {
+  (low, high) = limits_near(edit rng, level)
+  var bounds: List<Text> = [spelled(edit rng, low, 3), spelled(edit rng, high, 3)]
+  var ground = level + one_of(edit rng, [rng.between(-30, 30), rng.between(-49_000, 49_000)])
+  match rng.below(6) {
+    0 => {
+      ground = low + 50_000
+      bounds[0] = "-"
+    }
+    1 => {
+      ground = high - 50_000
+      bounds[1] = "-"
+    }
+    else => {}
+  }
+
+  if not is_tight {
+    bounds = one_of<List<Text>>(edit rng, [[], ["-", "-"], [bounds[0], "-"], ["-", bounds[1]]])
+  }
+
+  area = amount(edit rng, 1_000_000, 1)
+  cut = amount(edit rng, 100_000, 2)
+  fill = amount(edit rng, 100_000, 2)
+  ["station", "{name}", area, spelled(edit rng, ground, 3), cut, fill] + bounds
+}
+
+// Zero and small amounts are common, since they make ties.
+fn amount(edit rng: Rng, greatest: Int, places: decimal.Places) -> Text {
+  units = one_of(edit rng, [rng.below(3), rng.below(300), rng.below(greatest), greatest])
+  spelled(edit rng, units, places)
+}
+
+fn wall(edit rng: Rng, rise: Int) -> List<Text> {
+  (least, greatest) = limits_near(edit rng, rise)
+  ["wall", spelled(edit rng, max(least, 0), 3), spelled(edit rng, max(greatest, 0), 3)]
+}
+
+fn grade(edit rng: Rng, rise: Int) -> List<Text> {
+  (least, greatest) = limits_near(edit rng, rise)
+
+  // No slope is steeper than 100 percent.
+  run = max(least.abs(), greatest.abs()) + rng.between(1, one_of(edit rng, [500, 100_000]))
+  [
+    "grade",
+    spelled(edit rng, run, 3),
+    spelled(edit rng, (10_000 * least).floor_div(run), 2),
+    spelled(edit rng, (10_000 * greatest).ceil_div(run), 2),
+  ]
+}
+
+// One of the ways that a number may be written.
+fn spelled(edit rng: Rng, units: Int, places: decimal.Places) -> Text {
+  sign = if units < 0 or (units == 0 and rng.chance(0.3)) { "-" } else { "" }
+  zeros = one_of<Str>(edit rng, ["", "", "", "00"])
+  digits = decimal.text(units.abs(), places)
+  "{sign}{zeros}{if rng.chance(0.5) { digits.without_trailing_zeros() } else { digits }}"
+}
+
+// Joins fields and lines with any of the blanks, comments and line ends that are allowed.
+fn file_text(edit rng: Rng, lines: [List<Text>]) -> Text {
+  var text = ""
+  for fields in lines {
+    text.add(one_of<Str>(edit rng, ["", "", " \t", "\n", "# wall 0 1 é\r\n"]))
+    text.add(fields.join(one_of<Str>(edit rng, [" ", "\t", "  "])))
+    text.add(one_of<Str>(edit rng, ["\n", "\r\n", " \n", "#1\n"]))
+  }
+
+  if rng.chance(0.5) { text.trim_end() } else { text }
+}
