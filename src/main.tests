@@ -1,4 +1,5 @@
 // These tests run the real main on a simulated machine.
+import decimal
 import server/scenarios { CommandResult, run_command, start_command, write_file }
 import ./model
 import ./sample_sites { Metres, Pieces, Pin, site_text }
@@ -65,6 +66,16 @@ test "the examples of ranges" with scenarios {
   })
 }
 
+test "the station named is the first that can't be met" with scenarios {
+  // b's bound and the walls hold d to 3 m at most. e's window is empty too.
+  site = "station a 1 0 1 1\nwall 0 1\nstation b 1 0 1 1 - 1\nwall 0 1\nstation c 1 0 1 1\n"
+    + "wall 0 1\nstation d 1 0 1 1 3.001 -\nwall 0 1\nstation e 1 0 1 1 3.001 3.009\n"
+  word = each("solve", "ranges")
+  with_tool(() => {
+    expect run_on(word, site) == refused(5, "infeasible: station d")
+  })
+}
+
 test "the examples of check" with scenarios {
   with_tool(() => {
     expect run_check(wall_site, "station b 2.00\nstation a 1.2\n")
@@ -83,6 +94,14 @@ test "checking against an infeasible site lists breaches" with scenarios {
       "low a\nhigh a\nbelow a b\nlow b\n"
         + "cut 0.0000\nfill 55.0000\nnet 55.0000\ncost 55.000000\n"
     )
+  })
+}
+
+test "of the stations that a plan lacks, the first in the site's order is named" with scenarios {
+  with_tool(() => {
+    site = "station z 1 0 1 1\nwall 0 1\nstation y 1 0 1 1\nwall 0 1\nstation x 1 0 1 1\n"
+    expect run_check(site, "station z 0")
+      == refused(4, "missing: p.txt: station y has no elevation")
   })
 }
 
@@ -147,6 +166,13 @@ test "solve and ranges print what the model does, or name the same station" (see
   })
 }
 
+test "check prints what the model does" (seed: u64) with scenarios {
+  sample = tight_sites.draw(seed)
+  with_tool(() => {
+    expect run_check(sample.site, sample.plan) == model.check_plan(sample.site, sample.plan)
+  })
+}
+
 test "P6: check passes what solve prints, with no excess" (pieces: Pieces) with scenarios {
   with_tool(() => {
     solved = run_on("solve", site_text(pieces))
@@ -165,6 +191,15 @@ fn ends_in(text: Str, station: Int) -> List<Int?> {
   line.words().list().last_items(2).map(word => Metres.read(word).map(level => level.units))
 }
 
+// Pins a station at `level`, in millimetres, and expects a plan that puts it there.
+fn expect_built_at(level: Int, station: Int, pieces: Pieces) {
+  site = site_text(pieces, Pin { station, level })
+  solved = run_on("solve", site)
+  expect model.refusal(site) is none
+  expect solved.exit_code == 0
+  expect solved.stdout.contains("station s{station} {decimal.text(level / 10, 2)} ")
+}
+
 test "P7: both ends of a range can be built, and nothing beyond them" (pieces: Pieces, pick: u8)
     with scenarios {
   station = Int(pick) % pieces.size
@@ -175,13 +210,17 @@ test "P7: both ends of a range can be built, and nothing beyond them" (pieces: P
       ends_in(run_on("ranges", site_text(pieces, Pin { station, level: none })).stdout, station)
     for side, outward in [-10, 10] {
       end = range[side] else panic("a range has two ends")
-      expect run_on("solve", site_text(pieces, Pin { station, level: end })).exit_code == 0
+      expect_built_at(end, station, pieces)
 
       // Pinning replaces the station's own bound, so it frees an end that only that bound held.
       is_at_own_bound = ends_in(site, station)[side] is some(bound) and (bound - end).abs() < 10
       is_freed = is_at_own_bound and unbounded[side] != end
-      beyond = run_on("solve", site_text(pieces, Pin { station, level: end + outward }))
-      expect beyond.exit_code == if is_freed { 0 } else { 5 }
+      if is_freed {
+        expect_built_at(end + outward, station, pieces)
+      } else {
+        beyond = site_text(pieces, Pin { station, level: end + outward })
+        expect model.refusal(beyond) == run_on("solve", beyond)
+      }
     }
   })
 }
@@ -208,4 +247,17 @@ test "the drawn sites are often feasible, and are blocked at every position" {
 
   expect feasible >= 50
   expect blocked_at.keys().sorted() == [0, 1, 2, 3, 4, 5, 6]
+}
+
+test "the drawn plans often have an excess, and make every kind of breach" {
+  var with_excess = 0, later_breaches = Set<Text>()
+  for seed in 0..300 {
+    sample = tight_sites.draw(u64(seed))
+    answer = model.check_plan(sample.site, sample.plan)
+    if answer.exit_code == 0 and not answer.stdout.contains("excess 0.000000") { with_excess += 1 }
+    for line in answer.stdout.lines()[2..] { later_breaches.add(line.cut(' ').0) }
+  }
+
+  expect with_excess >= 30
+  expect ["low", "high", "below", "above"].all(kind => later_breaches.has(kind))
 }

@@ -10,7 +10,7 @@ data Site { stations: List<Station> = [], links: List<Link> = [] }
 
 pub fn solve(site_text: Str) -> CommandResult {
   site = read_site(site_text)
-  if site.refusal() is some(refusal) { return refusal }
+  if site.refusal() is some(refused) { return refused }
   plan = site.best_plan()
   var stdout = ""
   for at, station in site.stations {
@@ -26,7 +26,7 @@ pub fn solve(site_text: Str) -> CommandResult {
 
 pub fn ranges(site_text: Str) -> CommandResult {
   site = read_site(site_text)
-  if site.refusal() is some(refusal) { return refusal }
+  if site.refusal() is some(refused) { return refused }
   plans = site.feasible_plans()
   var stdout = ""
   for at, station in site.stations {
@@ -36,6 +36,40 @@ pub fn ranges(site_text: Str) -> CommandResult {
   }
 
   CommandResult { stdout }
+}
+
+// What `solve` and `ranges` give if the site is infeasible. This tries no plans, so it suits any
+// site.
+pub fn refusal(site_text: Str) -> CommandResult? { read_site(site_text).refusal() }
+
+// R9. The plan has a line for each station.
+pub fn check_plan(site_text: Str, plan_text: Str) -> CommandResult {
+  site = read_site(site_text)
+  plan = site.stations.map(station => elevation_of(station.name, plan_text))
+  var breaches = ""
+  for at, station in site.stations {
+    if plan[at] < station.window.least { breaches.add("low {station.name}\n") }
+    if plan[at] > station.window.greatest { breaches.add("high {station.name}\n") }
+    link = site.links.get(at) else continue
+    names = "{station.name} {site.stations[at + 1].name}"
+    if plan[at + 1] - plan[at] < link.rises.least { breaches.add("below {names}\n") }
+    if plan[at + 1] - plan[at] > link.rises.greatest { breaches.add("above {names}\n") }
+  }
+
+  if breaches != "" {
+    return CommandResult { exit_code: 1, stdout: breaches + site.totals(plan) }
+  }
+
+  excess = site.earthwork(plan).cost - site.earthwork(site.best_plan()).cost
+  CommandResult { stdout: site.totals(plan) + "excess {decimal.text(excess, 6)}\n" }
+}
+
+fn elevation_of(name: Str, plan_text: Str) -> Int {
+  for words in lines_of(plan_text) {
+    if words[0] == "station" and words[1] == name { return number(words[2], 2) }
+  }
+
+  panic("the plan lacks a station")
 }
 
 fn lines_of(text: Str) -> List<List<Str>> {

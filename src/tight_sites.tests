@@ -3,15 +3,18 @@
 import decimal
 import random { Rng }
 
-pub data Sample { site: Text }
+// The texts of a site and of a plan for it, which is the hidden plan or has a few stations moved.
+pub data Sample { site: Text, plan: Text }
 
 const names: List<Text> = ["a", "A", "b2", "-", "7", "wall", "Top_terrace-20-bytes"]
+const ignored_keywords: List<Text> = ["grade", "wall", "cut", "fill", "net", "cost"]
 
 pub fn draw(seed: u64) -> Sample {
-  var rng = random.new(seed), lines = List<List<Text>>()
+  var rng = random.new(seed), lines = List<List<Text>>(), plan = List<List<Text>>()
 
   // Half of the sites start near zero, where signs change.
   var elevation = if rng.chance(0.5) { rng.between(-9, 9) } else { rng.between(-38_000, 888_000) }
+  strays = rng.chance(0.5)
   for at, name in rng.sample(names, rng.between(1, names.size)) {
     if at > 0 {
       reach = one_of(edit rng, [3, 1000])
@@ -22,9 +25,27 @@ pub fn draw(seed: u64) -> Sample {
     }
 
     lines.push(station(edit rng, name, 10 * elevation, is_tight: at == 0 or rng.chance(0.5)))
+    plan.push(
+      plan_line(edit rng, name, if strays { moved(edit rng, elevation) } else { elevation })
+    )
+    if rng.chance(0.3) { plan.push([one_of(edit rng, ignored_keywords), name, "1"]) }
   }
 
-  Sample { site: file_text(edit rng, lines) }
+  rng.shuffle(edit plan)
+  Sample { site: file_text(edit rng, lines), plan: file_text(edit rng, plan) }
+}
+
+fn moved(edit rng: Rng, elevation: Int) -> Int {
+  match rng.below(10) {
+    0 => rng.between(-100_000, 1_000_000)
+    1..=4 => elevation + rng.between(-4, 4)
+    else => elevation
+  }
+}
+
+fn plan_line(edit rng: Rng, name: Str, elevation: Int) -> List<Text> {
+  line: List<Text> = ["station", "{name}", spelled(edit rng, elevation, 2)]
+  line + List.filled(one_of(edit rng, [0, 1, 9]), "9")
 }
 
 fn one_of<T: Copy>(edit rng: Rng, choices: [T]) -> T { choices[rng.below(choices.size)] }
