@@ -23,3 +23,30 @@ test "a comment may hold any bytes" {
 test "fields after the ninth are dropped" {
   expect split("1 2 3 4 5 6 7 8 99 10 11\na") == ["1:1|2|3|4|5|6|7|8|99", "2:a"]
 }
+
+// The spec's text form, on the whole text at once.
+fn split_plainly(text: Str) -> List<Text> {
+  var lines = List<Text>()
+  for at, line in text.replace("\r\n", "\n").split('\n').list() {
+    fields = line.cut('#').0.replace("\t", " ").split(' ').filter(field => not field.is_empty())
+    if not fields.is_empty() { lines.push("{at + 1}:{fields.first_items(9).join("|")}") }
+  }
+
+  lines
+}
+
+table Piece       | text: Str {
+  letter          | "a"
+  eight_fields    | "1 2 3 4 5 6 7 8"
+  space           | " "
+  tab             | "\t"
+  form_feed       | "\u{c}"
+  hash            | "#"
+  carriage_return | "\r"
+  line_feed       | "\n"
+}
+
+test "any text is split as a plain version splits it" (pieces: List<Piece>, pick: Size) {
+  text = pieces.map(piece => piece.text).join("")
+  expect split(text, pick % (text.size + 1)) == split_plainly(text)
+}

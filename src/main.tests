@@ -140,6 +140,13 @@ test "a bad site is reported with its file, and its line if it has one" with sce
   })
 }
 
+test "a byte-order mark is part of the first field" with scenarios {
+  with_tool(() => {
+    expect run_on("solve", "\u{feff}station a 1 0 1 1\n")
+      == refused(4, "malformed: s.txt: line 1: expected station, grade or wall")
+  })
+}
+
 test "a wrong command line is a usage error" with scenarios {
   arguments = each("", "--help", "Solve s", "solve", "solve s s", "ranges", "check s", "check - -")
   with_tool(() => {
