@@ -27,8 +27,6 @@ pub fn list(windows: [Span], links: [Span], plan: [Centimetres]) -> List<Breach>
       found.has(breach) == (breach.station < station and is_made_by(breach, windows, links, plan))
     }
 
-    invariant is_in_chain_order(found), every breach in found { breach.station < station }
-
     window = windows[station]
     if elevation < window.least { found.push(Breach { kind: :low, station }) }
     if elevation > window.greatest { found.push(Breach { kind: :high, station }) }

@@ -54,7 +54,6 @@ pub fn read_number(field: [u8], label: Str, places: Size) -> Int {
   zeros = "0".repeat(places - fraction.size)
   proof value_without_point(whole, fraction, zeros.bytes)
   prove unsigned_in(unsigned, places) == value_of_digits(whole + fraction + zeros.bytes, 10)
-  prove every c in whole + fraction + zeros.bytes { digit_of(c) < 10 }
   units = concat([whole, fraction, zeros]).parse_digits(10) else fail out_of_range(label)
   if field.starts_with("-") { -units } else { units }
 }

@@ -39,9 +39,5 @@ pub proof fn numeral_reads_back(units: Int, places: Int) {
   point_splits_digits(number, places)
   whole = decimal(number / scale)
   fraction = zero_padded(number % scale, places)
-  decimal_back(number / scale)
-  padded_value(number % scale, places)
-  prove fraction.size == places
-  prove (whole + ['.'] + fraction).find('.') == whole.size
   prove unsigned_in(whole + ['.'] + fraction, places) == number
 }

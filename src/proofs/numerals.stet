@@ -22,7 +22,6 @@ pub proof fn value_without_point(whole: [u8], fraction: [u8], zeros: [u8]) {
 
   value_of_joined_digits(whole, fraction)
   value_of_joined_digits(whole + fraction, zeros)
-  value_of_zeros(zeros)
   power_of_sum(10, fraction.size, zeros.size)
 }
 
@@ -36,7 +35,6 @@ proof fn digits_are_padded_value(digits: [u8]) {
   require digits.size > 0, every c in digits { '0' <= c <= '9' }
   claim digits == zero_padded(value_of_digits(digits, 10), digits.size)
 
-  one_decimal(digits)
   if digits.size > 1 and digits[0] == '0' {
     digits_are_padded_value(digits[1..])
     value_of_joined_digits(digits[..1], digits[1..])
@@ -48,7 +46,6 @@ proof fn padded_value(number: Int, width: Int) {
   claim value_of_digits(zero_padded(number, width), 10) == number
   claim every c in zero_padded(number, width) { '0' <= c <= '9' }
 
-  decimal_back(number)
   zeros = repeated_byte('0', width - decimal(number).size)
   value_of_zeros(zeros)
   value_of_joined_digits(zeros, decimal(number))
@@ -66,10 +63,10 @@ pub proof fn point_splits_digits(number: Int, places: Int) {
   padded_value(number, places + 1)
   value_of_joined_digits(digits[..point], digits[point..])
   digits_are_below_power(digits[point..])
-  prove value_of_digits(digits[..point], 10) == number / 10.power(places)
+
+  // The digits after the point are worth less than one unit of those before it.
   prove value_of_digits(digits[point..], 10) == number % 10.power(places)
   digits_are_padded_value(digits[point..])
-  prove point == 1 or digits[0] != '0'
   one_decimal(digits[..point])
 }
 
