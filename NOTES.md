@@ -24,7 +24,10 @@
 5. `check` passes a plan exactly when it meets every limit. It passes the output of `solve` with the
    same totals and no excess (P5, P6).
 6. Both ends of a printed range can be built, and nothing beyond them can (R10, P7).
-7. Every printed volume and cost is exact (R1, R6).
+7. Every printed volume and cost is exact (R1, R6), and so is every elevation, move and rise.
+8. `check` lists every breach of a plan, once and in chain order, and no other (R9).
+9. A line is accepted only if the spec allows it, and its numbers are read exactly. A bad line is
+   refused for its first fault (R11, R12).
 
 ## Other rules
 - A CR that isn't just before an LF is part of a field, even at the very end of a file. So is a
