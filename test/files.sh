@@ -40,4 +40,5 @@ expect_failure 3 'error: unwritable:' sh -c '"$PROGRAM" solve site > /dev/full'
 expect_failure 3 'error: unwritable:' sh -c '"$PROGRAM" solve site >&-'
 
 # Reading stops at the first bad line, even if the input never ends.
-expect_failure 4 'error: malformed: -: line 1' sh -c 'yes 2> /dev/null | timeout 10 "$PROGRAM" solve -'
+expect_failure 4 'error: malformed: -: line 1' \
+  sh -c 'yes 2> /dev/null | timeout 10 "$PROGRAM" solve -'
