@@ -50,3 +50,10 @@ test "any text is split as a plain version splits it" (pieces: List<Piece>, pick
   text = pieces.map(piece => piece.text).join("")
   expect split(text, pick % (text.size + 1)) == split_plainly(text)
 }
+
+test "a long field isn't held in memory" {
+  (start, filler) = each(("station a 2 ", "x"), ("station a ", "0"), ("", "\u{0}"))
+  var splitter = Splitter.new()
+  splitter.feed(start + filler.repeat(10_000), _ => {})
+  expect splitter.fields.sum(field => field.size) < 1000
+}
