@@ -16,6 +16,8 @@ pub type Splitter {
   place: Place = :between_fields,
   holds_return: Bool = false,  // The last byte was a CR, which is dropped if an LF comes next.
 }
+  // However long a line is, little of it is held in memory.
+  claim @fields.size <= 9, every field in @fields { field.size <= 100 }
 
 pub fn Splitter.new() -> Splitter { Splitter {} }
 

@@ -1,3 +1,5 @@
+import ./fields { read_name, read_number }
+
 // Shows each line as its number and its fields. The text is fed in two chunks, cut at `cut`.
 fn split(text: [u8], cut: Int = 0) -> List<Text> {
   var splitter = Splitter.new(), lines = List<Line>()
@@ -56,4 +58,41 @@ test "a long field isn't held in memory" {
   var splitter = Splitter.new()
   splitter.feed(start + filler.repeat(10_000), _ => {})
   expect splitter.fields.sum(field => field.size) < 1000
+}
+
+// What the readers make of a field, as a name and as a number with each count of places.
+fn readings_of(field: [u8]) -> List<Text> {
+  as_name = read_name(field) catch fault { "{fault.kind}" }
+  [as_name] + [1, 2, 3].map(places => {
+    read_number(field, "X", places).text() catch fault { "{fault.kind}" }
+  })
+}
+
+// A number with parts of any length, which may have a stray byte anywhere.
+data Spelling {
+  is_negative: Bool,
+  leading_zeros: RunSize,
+  whole: u16?,
+  trailing_zeros: RunSize,
+  places: RunSize?,
+  stray: (Size, Size)?,  // Where it goes, and which it is.
+}
+
+type RunSize = Int where 0 <= it <= 150
+
+fn Spelling.text(self) -> Text {
+  var text = if @is_negative { "-" } else { "" }
+  text.add("0".repeat(@leading_zeros))
+  if @whole is some(number) { text.add("{number}") }
+  text.add("0".repeat(@trailing_zeros))
+  if @places is some(count) { text.add("." + "5".repeat(count)) }
+  if @stray is some((at, pick)) { text.insert(at % (text.size + 1), ["x", ".", "-"][pick % 3]) }
+  text
+}
+
+test "a field of any length is read as it was written" (spelling: Spelling) {
+  written = spelling.text()
+  var splitter = Splitter.new(), passed_on = List<u8>()
+  splitter.feed("{written}\n", line => passed_on.extend(line.fields[0]))
+  expect readings_of(passed_on) == readings_of(written)
 }
