@@ -1,5 +1,6 @@
-// Splits either file into lines of fields. Lines may be of any length, so comments, blanks and
-// surplus fields are dropped as they arrive.
+// Splits either file into lines of fields. Lines may be of any length, so comments, blanks,
+// surplus fields and the bulk of a long field are dropped as they arrive.
+import ./long_fields
 
 pub type Field = List<u8>
 
@@ -46,7 +47,10 @@ fn Splitter.add(edit self, byte: u8) {
   match byte {
     '#' => @place = :skipping
     ' ' | '\t' => @place = :between_fields
-    _ if @place is :in_field => @fields[@fields.size - 1].push(byte)
+    _ if @place is :in_field => {
+      edit field = @fields[@fields.size - 1]
+      if long_fields.should_keep(field, byte) { field.push(byte) }
+    }
     _ if @fields.size == kept_fields => @place = :skipping
     else => {
       @fields.push([byte])

@@ -26,12 +26,14 @@ test "fields after the ninth are dropped" {
   expect split("1 2 3 4 5 6 7 8 99 10 11\na") == ["1:1|2|3|4|5|6|7|8|99", "2:a"]
 }
 
-// The spec's text form, on the whole text at once.
+// The spec's text form, on the whole text at once. Like the splitter, it keeps nine fields, and 63
+// bytes of a field that isn't a number.
 fn split_plainly(text: Str) -> List<Text> {
   var lines = List<Text>()
   for at, line in text.replace("\r\n", "\n").split('\n').list() {
     fields = line.cut('#').0.replace("\t", " ").split(' ').filter(field => not field.is_empty())
-    if not fields.is_empty() { lines.push("{at + 1}:{fields.first_items(9).join("|")}") }
+    kept = fields.first_items(9).map(field => field.first_bytes(63))
+    if not kept.is_empty() { lines.push("{at + 1}:{kept.join("|")}") }
   }
 
   lines

@@ -74,3 +74,48 @@ pub proof fn digits_are_one_byte_each(digits: [u8]) {
   require every c in digits { '0' <= c <= '9' }
   claim digits.char_count() == digits.size
 }
+
+// The digits that a text starts with don't decide whether it's a number, and only add to its value.
+pub proof fn unsigned_after_digits(digits: [u8], rest: [u8], places: Int) {
+  require places >= 0, digits.size > 0, every c in digits { '0' <= c <= '9' }
+
+  spec written = unsigned_in(digits + rest, places)
+  spec after_zero = unsigned_in(['0'] + rest, places)
+  claim (written is none) == (after_zero is none)
+  claim if every c in digits { c == '0' } { written == after_zero }
+  claim if written is some(number) { number >= value_of_digits(digits, 10) }
+
+  more = rest[..rest.find('.') else rest.size]
+  value_of_joined_digits(digits, more)
+  value_of_joined_digits(['0'], more)
+  if every c in digits { c == '0' } { value_of_zeros(digits) }
+  if rest.find('.') is some(point) {
+    prove (digits + rest).find('.') == digits.size + point
+    prove (['0'] + rest).find('.') == 1 + point
+    prove (digits + rest)[..digits.size + point] == digits + more
+    prove (['0'] + rest)[..1 + point] == ['0'] + more
+    prove (digits + rest)[digits.size + point + 1..] == rest[point + 1..]
+    prove (['0'] + rest)[point + 2..] == rest[point + 1..]
+  } else {
+    prove (digits + rest).find('.') is none
+    prove (['0'] + rest).find('.') is none
+  }
+}
+
+// A number is all digits, except where its point may be.
+pub proof fn only_places_follow_digits(text: [u8], places: Int) {
+  require places >= 0
+  claim if unsigned_in(text, places) is not none {
+    every i in 0..text.size - places - 1 { '0' <= text[i] <= '9' }
+  }
+}
+
+// A digit other than 0 makes a number large, if at least `count` more follow it.
+pub proof fn value_from_digit(digits: [u8], count: Int) {
+  require count >= 0, any i in 0..digits.size - count { digits[i] != '0' }
+  claim value_of_digits(digits, 10) >= 10.power(count)
+
+  if count > 0 or digits[digits.size - 1] == '0' {
+    value_from_digit(digits[..digits.size - 1], max(count - 1, 0))
+  }
+}
