@@ -11,15 +11,25 @@ import ./site { Site, SiteReader }
 pub fn is_standard_input(file: Str) -> Bool { file == "-" }
 
 pub fn load_site(file: Setting) -> Site {
+  claim if succeeds { was_read_to_the_end() }
+
   var reader = SiteReader.new()
   each_line(file, (keyword, values) => reader.add_line(keyword, values))
   reader.finish() catch fault { fail Failure.bad_file(file.exact_bytes(), fault) }
 }
 
 pub fn load_plan(file: Setting, site: Site) -> List<Centimetres> {
+  claim if succeeds { was_read_to_the_end() }
+
   var reader = PlanReader.new(site.names)
   each_line(file, (keyword, values) => reader.add_line(keyword, values))
   reader.finish() catch fault { fail Failure.bad_file(file.exact_bytes(), fault) }
+}
+
+// The front of a site is a valid site too, so a read that stopped early would give a wrong answer
+// that looks right.
+spec fn was_read_to_the_end() -> Bool {
+  last io.Reader.next returned none and io.Reader.next never failed
 }
 
 // Passes `handle` the first field of each line, and the rest.

@@ -22,6 +22,9 @@ fn main() -> u8 {
 }
 
 fn run(arguments: [Setting]) -> u8 {
+  // No other failure comes after part of an answer.
+  claim succeeds or fails :unwritable(_) or io.printed() == []
+
   match arguments {
     [word, file] if word == "solve" => solve(input.load_site(file))
     [word, file] if word == "ranges" => ranges(input.load_site(file))
@@ -46,7 +49,10 @@ fn solve(site: Site) {
     }
   }
 
-  claim if can_be_built(site) { succeeds or fails :unwritable(_) }
+  claim if can_be_built(site) {
+    succeeds or (fails :unwritable(_) and io.write_stdout failed)
+  }
+
   claim if not can_be_built(site) {
     fails :infeasible(name) and is_first_blocked(site, name) and io.printed() == []
   }
@@ -64,7 +70,10 @@ fn ranges(site: Site) {
     }
   }
 
-  claim if can_be_built(site) { succeeds or fails :unwritable(_) }
+  claim if can_be_built(site) {
+    succeeds or (fails :unwritable(_) and io.write_stdout failed)
+  }
+
   claim if not can_be_built(site) {
     fails :infeasible(name) and is_first_blocked(site, name) and io.printed() == []
   }
@@ -78,7 +87,7 @@ fn ranges(site: Site) {
 // Returns the exit code, which is 1 if the plan has a breach.
 fn check_plan(site: Site, plan: [Centimetres]) -> u8 {
   require plan.size == site.stations.size
-  claim succeeds or fails :unwritable(_)
+  claim succeeds or (fails :unwritable(_) and io.write_stdout failed)
   claim if succeeds {
     result == if meets_limits(site, plan) { 0 } else { 1 }
   }
