@@ -22,6 +22,13 @@ test "a comment may hold any bytes" {
   expect split(['a', '#', 0, 0xff, '\r', 'x', '\n', 'b']) == ["1:a", "2:b"]
 }
 
+test "only a space, a tab, a # or an LF ends a field, and only an LF ends a comment" {
+  byte = u8(each(0..=255))
+  field: List<u8> = ['a', byte, 'b']
+  expect (split(field) != ["1:{field.utf8_lossy()}"]) == (byte is ' ' | '\t' | '#' | '\n')
+  expect (split(concat(["#", field])) != []) == (byte == '\n')
+}
+
 test "fields after the ninth are dropped" {
   expect split("1 2 3 4 5 6 7 8 99 10 11\na") == ["1:1|2|3|4|5|6|7|8|99", "2:a"]
 }

@@ -155,6 +155,15 @@ test "a wrong command line is a usage error" with scenarios {
   })
 }
 
+test "each command takes just its own count of files" with scenarios {
+  (word, wanted) = each(("solve", 1), ("ranges", 1), ("check", 2))
+  given = each(0..=4)
+  with_tool(() => {
+    exit_code = run_command(word + " none.txt".repeat(given)).exit_code
+    expect exit_code == if given == wanted { 3 } else { 2 }
+  })
+}
+
 test "output that can't be written is a failure" with scenarios {
   with_tool(() => {
     write_file("s.txt", wall_site)
