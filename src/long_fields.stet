@@ -3,7 +3,7 @@
 // range (R12).
 part proofs/long_fields
 
-import ./numerals { number_in, only_places_follow_digits, unsigned_after_digits, value_from_digit }
+import ./numerals { number_in, unsigned_after_digits, value_from_digit }
 
 // More bytes than a keyword or a name has, and more digits than 64 bits hold.
 const plenty = 21

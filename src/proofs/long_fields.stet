@@ -25,8 +25,6 @@ proof fn shortening_a_start_keeps_the_number(start: [u8], rest: [u8], places: In
     before = start[..start.size - 1]
     front = shortened(before)
     shortening_a_start_keeps_the_number(before, [byte] + rest, places)
-    prove before + ([byte] + rest) == start + rest
-    prove front + ([byte] + rest) == front + [byte] + rest
     if not should_keep(front, byte) { dropping_keeps_the_number(front, byte, rest, places) }
   }
 }
@@ -39,10 +37,9 @@ proof fn dropping_keeps_the_number(front: [u8], byte: u8, rest: [u8], places: In
   unsigned = front[start..]
   prove (front + rest)[start..] == unsigned + rest
   prove (front + [byte] + rest)[start..] == unsigned + [byte] + rest
-  if front.size == 3 * plenty {
-    only_places_follow_digits(unsigned + rest, places)
-    only_places_follow_digits(unsigned + [byte] + rest, places)
-  } else {
+
+  // At the last size both are malformed. At the other two, a digit is dropped after digits.
+  if front.size < 3 * plenty {
     unsigned_after_digits(unsigned, rest, places)
     unsigned_after_digits(unsigned + [byte], rest, places)
     if front.size == 2 * plenty { value_from_digit(unsigned, 19) }

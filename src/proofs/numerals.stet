@@ -45,10 +45,6 @@ proof fn padded_value(number: Int, width: Int) {
   require number >= 0
   claim value_of_digits(zero_padded(number, width), 10) == number
   claim every c in zero_padded(number, width) { '0' <= c <= '9' }
-
-  zeros = repeated_byte('0', width - decimal(number).size)
-  value_of_zeros(zeros)
-  value_of_joined_digits(zeros, decimal(number))
 }
 
 // Putting a point among a number's padded digits splits it into a quotient and a remainder.
@@ -89,25 +85,6 @@ pub proof fn unsigned_after_digits(digits: [u8], rest: [u8], places: Int) {
   value_of_joined_digits(digits, more)
   value_of_joined_digits(['0'], more)
   if every c in digits { c == '0' } { value_of_zeros(digits) }
-  if rest.find('.') is some(point) {
-    prove (digits + rest).find('.') == digits.size + point
-    prove (['0'] + rest).find('.') == 1 + point
-    prove (digits + rest)[..digits.size + point] == digits + more
-    prove (['0'] + rest)[..1 + point] == ['0'] + more
-    prove (digits + rest)[digits.size + point + 1..] == rest[point + 1..]
-    prove (['0'] + rest)[point + 2..] == rest[point + 1..]
-  } else {
-    prove (digits + rest).find('.') is none
-    prove (['0'] + rest).find('.') is none
-  }
-}
-
-// A number is all digits, except where its point may be.
-pub proof fn only_places_follow_digits(text: [u8], places: Int) {
-  require places >= 0
-  claim if unsigned_in(text, places) is not none {
-    every i in 0..text.size - places - 1 { '0' <= text[i] <= '9' }
-  }
 }
 
 // A digit other than 0 makes a number large, if at least `count` more follow it.
