@@ -28,6 +28,9 @@
 8. `check` lists every breach of a plan, once and in chain order, and no other (R9).
 9. A line is accepted only if the spec allows it, and its numbers are read exactly. A bad line is
    refused for its first fault (R11, R12).
+10. No answer comes from a file that was only partly read, and a failure prints nothing to standard
+    output, unless it's the writing that failed.
+11. The memory that's used doesn't grow with the size of a file, a line or a field.
 
 ## Other rules
 - A CR that isn't just before an LF is part of a field, even at the very end of a file. So is a
