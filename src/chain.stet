@@ -11,6 +11,9 @@ pub spec fn Span.has(self, value: Int) -> Bool { @least <= value <= @greatest }
 
 pub fn Span.is_empty(self) -> Bool { @least > @greatest }
 
+// How many whole centimetres the span has.
+pub fn Span.size(self) -> Size { max(@greatest - @least + 1, 0) }
+
 // The part of this span from `least` to `greatest`, or none if that's empty.
 pub fn Span.overlap(self, least: Int, greatest: Int) -> Span? {
   from = max(@least, least)

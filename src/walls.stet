@@ -1,4 +1,5 @@
 // What a wall costs (R13). Costs are in millionths, as those of earthwork are.
+import ./chain { Span }
 import ./units { Fee, Height, Length, Rate }
 
 // The difference between any two elevations, in centimetres.
@@ -7,6 +8,10 @@ pub type Rise = Int where -2_000_000 <= it <= 2_000_000
 pub data Band { over: Height, rate: Rate, fee: Fee }
 
 pub data Price { length: Length, bands: List<Band> }
+
+// Some rises that are all in one band, or in none, and what each centimetre more costs there.
+pub data Stretch { rises: Span, step_cost: StepCost }
+type StepCost = Int where 0 <= it <= 100_000_000_000
 
 // What a grade or an unpriced wall has.
 pub const no_price = Price { length: 0, bands: [] }
@@ -20,6 +25,29 @@ pub fn Price.cost_at(self, rise: Rise) -> Int {
 
   band = @band_at(rise) else return 0
   10_000 * band.fee + band.rate * @length * rise
+}
+
+// The front of `rises`, up to where another band begins.
+pub fn Price.first_stretch(self, rises: Span) -> Stretch {
+  require not rises.is_empty()
+  claim rises.least == result.rises.least <= result.rises.greatest <= rises.greatest
+  claim is_even(self, result)
+
+  var greatest = rises.greatest
+  for band in @bands {
+    if band.over >= 10 * rises.least { greatest = min(greatest, band.over / 10) }
+  }
+
+  step_cost = if @band_at(rises.least) is some(band) { band.rate * @length } else { 0 }
+  Stretch { rises: Span { ..rises, greatest }, step_cost }
+}
+
+// Whether the cost grows by the same step all through `stretch`.
+pub spec fn is_even(price: Price, stretch: Stretch) -> Bool {
+  least = stretch.rises.least
+  every rise in least..=stretch.rises.greatest {
+    wall_cost(price, rise) == wall_cost(price, least) + stretch.step_cost * (rise - least)
+  }
 }
 
 fn Price.band_at(self, rise: Rise) -> Band? { @bands.last_where(band => band.over < 10 * rise) }

@@ -22,3 +22,10 @@ test "the dearest wall that check accepts is costed exactly" {
   price = Price { length: 100_000, bands: [band(50_000, 1_000_000, 100_000_000)] }
   expect price.cost_at(1_100_000) == 110_001_000_000_000_000
 }
+
+test "a stretch ends at the last centimetre that isn't over the next band" {
+  price = Price { length: 2, bands: [band(0, 3, 0), band(1005, 7, 0), band(1009, 1, 0)] }
+  (least, greatest, step_cost) = each((-9, 0, 0), (0, 0, 0), (1, 100, 6), (101, 200, 2))
+  expect price.first_stretch(Span { least, greatest: 200 })
+    == Stretch { rises: Span { least, greatest }, step_cost }
+}
