@@ -7,7 +7,7 @@
 part proofs/chooser
 
 import ./chain { Centimetres, Span, is_feasible }
-import ./earthwork { Station, plan_cost, station_cost }
+import ./earthwork { Station, plan_earthwork, station_cost }
 import ./reach { ends_are_feasible, stays_within }
 
 pub fn choose(stations: [Station], links: [Span]) -> List<Centimetres>? {
@@ -47,7 +47,7 @@ pub spec fn windows_of(stations: [Station]) -> [Span] { stations.map(station => 
 pub spec fn beats(stations: [Station], plan: [Int], other: [Int]) -> Bool {
   require plan.size == stations.size, other.size == stations.size
 
-  saving = plan_cost(stations, other) - plan_cost(stations, plan)
+  saving = plan_earthwork(stations, other) - plan_earthwork(stations, plan)
   saving > 0 or (saving == 0 and any at in 0..plan.size { is_first_lower_at(at, plan, other) })
 }
 

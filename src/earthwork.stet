@@ -10,10 +10,6 @@ pub data Station {
   window: Span,
 }
 
-// Volumes are in ten-thousandths of a cubic metre, and cost is in millionths. A plan that's far
-// outside its windows can cost more than 64 bits hold.
-pub data Totals { cut: i128, fill: i128, cost: i128 }
-
 // Finished minus ground, in millimetres.
 pub fn Station.move_to(self, elevation: Centimetres) -> Int { 10 * elevation - @ground }
 
@@ -22,24 +18,6 @@ pub fn Station.cost_at(self, elevation: Centimetres) -> Int {
 
   volume = @area * @move_to(elevation)
   if volume < 0 { @cut_weight * -volume } else { @fill_weight * volume }
-}
-
-pub fn totals(stations: [Station], plan: [Centimetres]) -> Totals {
-  require plan.size == stations.size
-  claim result.cut == plan_cut(stations, plan)
-  claim result.fill == plan_fill(stations, plan)
-  claim result.cost == plan_cost(stations, plan)
-  claim result.cut >= 0, result.fill >= 0, result.cost >= 0
-  claim never panics
-
-  var sums = Totals { cut: 0, fill: 0, cost: 0 }
-  for at, station in stations {
-    volume = station.area * station.move_to(plan[at])
-    if volume < 0 { sums.cut -= volume } else { sums.fill += volume }
-    sums.cost += station.cost_at(plan[at])
-  }
-
-  sums
 }
 
 pub spec fn cut_volume(station: Station, elevation: Int) -> Int {
@@ -67,7 +45,7 @@ pub spec fn plan_fill(stations: [Station], plan: [Int]) -> Int {
   range_list(0, stations.size).sum(i => fill_volume(stations[i], plan[i]))
 }
 
-pub spec fn plan_cost(stations: [Station], plan: [Int]) -> Int {
+pub spec fn plan_earthwork(stations: [Station], plan: [Int]) -> Int {
   require plan.size == stations.size
 
   range_list(0, stations.size).sum(i => station_cost(stations[i], plan[i]))

@@ -1,9 +1,11 @@
 // What each command has to print, as the spec's Output section gives it. Only claims use this.
+import ./bill { plan_cost, plan_walls }
 import ./breaches { Breach }
 import ./chain { Span }
-import ./earthwork { plan_cost, plan_cut, plan_fill }
+import ./earthwork { plan_cut, plan_fill }
 import ./numerals { numeral }
 import ./site { Site }
+import ./walls { wall_cost }
 
 pub spec fn solution_text(site: Site, plan: [Int]) -> [u8] {
   require plan.size == site.stations.size
@@ -29,7 +31,10 @@ pub spec fn link_before(site: Site, plan: [Int], at: Int) -> [u8] {
     :wall => "wall"
   }
 
-  line(keyword, numeral(plan[at] - plan[at - 1], 2))
+  rise = plan[at] - plan[at - 1]
+  price = site.prices[at - 1]
+  if price.bands.size == 0 { return line(keyword, numeral(rise, 2)) }
+  line(keyword, numeral(rise, 2) + " ".bytes + numeral(wall_cost(price, rise), 6))
 }
 
 pub spec fn station_at(site: Site, plan: [Int], at: Int) -> [u8] {
@@ -68,16 +73,20 @@ pub spec fn totals_text(site: Site, plan: [Int]) -> [u8] {
   require plan.size == site.stations.size
 
   sums_text(
+    site,
     plan_cut(site.stations, plan),
     plan_fill(site.stations, plan),
-    plan_cost(site.stations, plan),
+    plan_walls(site.prices, plan),
+    plan_cost(site.stations, site.prices, plan),
   )
 }
 
-pub spec fn sums_text(cut: Int, fill: Int, cost: Int) -> [u8] {
+pub spec fn sums_text(site: Site, cut: Int, fill: Int, walls: Int, cost: Int) -> [u8] {
+  is_priced = any price in site.prices { price.bands.size > 0 }
   line("cut", numeral(cut, 4))
     + line("fill", numeral(fill, 4))
     + line("net", numeral(fill - cut, 4))
+    + (if is_priced { line("walls", numeral(walls, 6)) } else { [] })
     + line("cost", numeral(cost, 6))
 }
 

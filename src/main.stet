@@ -3,10 +3,10 @@ import io
 import system { Setting }
 import unix { Stderr }
 import ./answers { are_breaches, are_ranges, can_be_built, is_best, is_first_blocked, meets_limits }
+import ./bill { plan_cost }
 import ./breaches { Breach }
 import ./chain { Centimetres, Span }
 import ./chooser
-import ./earthwork { plan_cost }
 import ./failure { Failure }
 import ./input
 import ./layout
@@ -96,8 +96,10 @@ fn check_plan(site: Site, plan: [Centimetres]) -> u8 {
     any best: List<Centimetres> {
       is_best(site, best)
         and io.printed()
-          == layout.totals_text(site, plan)
-            + layout.excess_text(plan_cost(site.stations, plan) - plan_cost(site.stations, best))
+          == layout.totals_text(site, plan) + layout.excess_text(
+            plan_cost(site.stations, site.prices, plan)
+              - plan_cost(site.stations, site.prices, best)
+          )
     }
   }
 
@@ -111,14 +113,14 @@ fn check_plan(site: Site, plan: [Centimetres]) -> u8 {
   claim never panics
 
   found = breaches.list(site.windows(), site.links, plan)
-  totals = earthwork.totals(site.stations, plan)
+  totals = bill.totals(site.stations, site.prices, plan)
   if not found.is_empty() {
     print(report.failed_check(site, found, totals))
     return 1
   }
 
   best = chooser.choose(site.stations, site.links) else panic("a plan with no breach is feasible")
-  print(report.passed_check(totals, earthwork.totals(site.stations, best).cost))
+  print(report.passed_check(site, totals, bill.totals(site.stations, site.prices, best).cost))
   0
 }
 

@@ -1,7 +1,7 @@
 // Writes what the commands print.
+import ./bill { Totals }
 import ./breaches { Breach }
 import ./chain { Centimetres, Span }
-import ./earthwork { Totals }
 import ./layout
 import ./numerals { digits_are_one_byte_each, numeral, point_splits_digits }
 import ./site { Site }
@@ -14,9 +14,7 @@ pub fn solution(site: Site, plan: [Centimetres]) -> Text {
   for at, elevation in plan {
     invariant text.bytes == layout.chain_lines(site, plan, at)
 
-    if at > 0 {
-      text.add("{site.link_kinds[at - 1].name} {fixed(elevation - plan[at - 1], 2)}\n")
-    }
+    if at > 0 { text.add(link_line(site, plan, at)) }
 
     // Taking the two lines one at a time keeps the proof's search short.
     prove text.bytes == layout.chain_lines(site, plan, at) + layout.link_before(site, plan, at)
@@ -24,7 +22,18 @@ pub fn solution(site: Site, plan: [Centimetres]) -> Text {
     text.add("station {site.names[at]} {fixed(elevation, 2)} {fixed(move, 3)}\n")
   }
 
-  text + total_lines(earthwork.totals(site.stations, plan))
+  text + total_lines(site, bill.totals(site.stations, site.prices, plan))
+}
+
+// The line of the link in front of station `at`.
+fn link_line(site: Site, plan: [Centimetres], at: Int) -> Text {
+  require plan.size == site.stations.size, 0 < at < plan.size
+  claim result.bytes == layout.link_before(site, plan, at)
+
+  rise = plan[at] - plan[at - 1]
+  price = site.prices[at - 1]
+  cost = if price.is_given() { " {fixed(price.cost_at(rise), 6)}" } else { "" }
+  "{site.link_kinds[at - 1].name} {fixed(rise, 2)}{cost}\n"
 }
 
 pub fn ranges(site: Site, spans: [Span]) -> Text {
@@ -41,17 +50,18 @@ pub fn ranges(site: Site, spans: [Span]) -> Text {
   text
 }
 
-pub fn passed_check(totals: Totals, least_cost: i128) -> Text {
+pub fn passed_check(site: Site, totals: Totals, least_cost: i128) -> Text {
   claim result.bytes
-    == layout.sums_text(totals.cut, totals.fill, totals.cost)
+    == layout.sums_text(site, totals.cut, totals.fill, totals.walls, totals.cost)
       + layout.excess_text(totals.cost - least_cost)
 
-  total_lines(totals) + "excess {fixed(totals.cost - least_cost, 6)}\n"
+  total_lines(site, totals) + "excess {fixed(totals.cost - least_cost, 6)}\n"
 }
 
 pub fn failed_check(site: Site, found: [Breach], totals: Totals) -> Text {
   claim result.bytes
-    == layout.breaches_text(site, found) + layout.sums_text(totals.cut, totals.fill, totals.cost)
+    == layout.breaches_text(site, found)
+      + layout.sums_text(site, totals.cut, totals.fill, totals.walls, totals.cost)
 
   var text = ""
   for at, breach in found {
@@ -64,15 +74,16 @@ pub fn failed_check(site: Site, found: [Breach], totals: Totals) -> Text {
     })
   }
 
-  text + total_lines(totals)
+  text + total_lines(site, totals)
 }
 
-fn total_lines(totals: Totals) -> Text {
-  claim result.bytes == layout.sums_text(totals.cut, totals.fill, totals.cost)
+fn total_lines(site: Site, totals: Totals) -> Text {
+  claim result.bytes == layout.sums_text(site, totals.cut, totals.fill, totals.walls, totals.cost)
 
   "cut {fixed(totals.cut, 4)}\n"
     + "fill {fixed(totals.fill, 4)}\n"
     + "net {fixed(totals.fill - totals.cut, 4)}\n"
+    + (if site.has_prices() { "walls {fixed(totals.walls, 6)}\n" } else { "" })
     + "cost {fixed(totals.cost, 6)}\n"
 }
 

@@ -6,31 +6,37 @@ import ./line_rules
 import ./lines { Field }
 import ./rounding
 import ./units { Area, Height, Level, Run, Slope, Weight }
+import ./walls { Price, no_price }
 
 const max_stations = 500
 
 pub type LinkKind = grade | wall
 
-// `names` runs beside `stations`, and `link_kinds` beside `links`.
+// `names` runs beside `stations`, and `link_kinds` and `prices` beside `links`.
 pub data Site {
   names: List<Text>,
   stations: List<Station>,
   link_kinds: List<LinkKind>,
   links: List<Span>,
+  prices: List<Price>,
 }
   where names.size == stations.size
     and link_kinds.size == links.size
+    and prices.size == links.size
     and stations.size == links.size + 1
 
 pub fn Site.windows(self) -> List<Span> { @stations.map(station => station.window) }
+
+pub fn Site.has_prices(self) -> Bool { @prices.any(price => price.is_given()) }
 
 pub type SiteReader {
   names: List<Text> = [],
   stations: List<Station> = [],
   link_kinds: List<LinkKind> = [],
   links: List<Span> = [],
+  prices: List<Price> = [],
 }
-  claim @names.size == @stations.size, @link_kinds.size == @links.size
+  claim @names.size == @stations.size, @link_kinds.size == @links.size, @prices.size == @links.size
   claim @links.size <= @stations.size <= @links.size + 1
   claim @stations.size <= 500
   claim every i in 0..@names.size {
@@ -54,6 +60,7 @@ pub fn SiteReader.add_line(edit self, keyword: [u8], values: [Field]) {
       and @stations == old @stations + [station]
       and @links == old @links
       and @link_kinds == old @link_kinds
+      and @prices == old @prices
   }
 
   claim if succeeds and keyword != "station" {
@@ -86,12 +93,24 @@ pub fn SiteReader.finish(take self) -> Site {
   claim succeeds == (@stations.size == @links.size + 1)
   claim if fails Fault(fault) { fault.kind == :missing }
   claim if succeeds {
-    result == Site { names: @names, stations: @stations, link_kinds: @link_kinds, links: @links }
+    result == Site {
+      names: @names,
+      stations: @stations,
+      link_kinds: @link_kinds,
+      links: @links,
+      prices: @prices,
+    }
   }
 
   if @stations.is_empty() { fail Fault(:missing, "the site has no station") }
   if @needs_station() { fail Fault(:missing, "the site ends in a link") }
-  Site { names: @names, stations: @stations, link_kinds: @link_kinds, links: @links }
+  Site {
+    names: @names,
+    stations: @stations,
+    link_kinds: @link_kinds,
+    links: @links,
+    prices: @prices,
+  }
 }
 
 fn SiteReader.needs_station(self) -> Bool { @stations.size == @links.size }
@@ -120,6 +139,7 @@ fn SiteReader.add_link(edit self, kind: LinkKind, values: [Field]) {
   })
 
   @link_kinds.push(kind)
+  @prices.push(no_price)
 }
 
 // `bounds` is LOW and HIGH, or is empty.

@@ -16,6 +16,8 @@ type StepCost = Int where 0 <= it <= 100_000_000_000
 // What a grade or an unpriced wall has.
 pub const no_price = Price { length: 0, bands: [] }
 
+pub fn Price.is_given(self) -> Bool { not @bands.is_empty() }
+
 pub fn Price.cost_at(self, rise: Rise) -> Int {
   claim result == wall_cost(self, rise)
 

@@ -171,7 +171,7 @@ proof fn going_lower_costs_more(
   require are_targets_from(0, problem, targets), follows(problem, targets, chosen)
   require is_feasible(problem.ranges, problem.links, other)
   require 0 <= at < other.size, is_first_lower_at(at, other, chosen)
-  claim plan_cost(problem.stations, other) > plan_cost(problem.stations, chosen)
+  claim plan_earthwork(problem.stations, other) > plan_earthwork(problem.stations, chosen)
 
   cost_falls_to_target(problem, targets, at, other[at], chosen[at])
   no_tail_is_cheaper(problem, targets, other, at)
@@ -198,7 +198,7 @@ proof fn nothing_beats_following(problem: Problem, targets: [Int], chosen: [Int]
   followed_tail_cost(problem, targets, chosen, 0)
   prove every at in 0..other.size {
     if is_first_lower_at(at, other, chosen) {
-      plan_cost(problem.stations, other) > plan_cost(problem.stations, chosen)
+      plan_earthwork(problem.stations, other) > plan_earthwork(problem.stations, chosen)
     }
   } by {
     going_lower_costs_more(problem, targets, chosen, other, at)

@@ -1,0 +1,31 @@
+import ./chain { Span }
+import ./walls { Band, no_price }
+
+const window = Span { least: -5000, greatest: 5000 }
+
+test "cut and fill are summed apart, and each has its own weight" {
+  station = Station { ground: 4, area: 100, cut_weight: 200, fill_weight: 50, window }
+  expect totals([station, station], [no_price], [0, 1])
+    == Totals { cut: 400, fill: 600, walls: 0, cost: 110_000 }
+}
+
+test "each wall is priced by its own rise, and the cost includes them all" {
+  station = Station { ground: 0, area: 1, cut_weight: 1, fill_weight: 1, window }
+  prices = [2, 3].map(rate => Price { length: 100, bands: [Band { over: 0, rate, fee: 0 }] })
+  expect totals([station; 3], prices, [0, 1, 5])
+    == Totals { cut: 0, fill: 60, walls: 1400, cost: 1460 }
+}
+
+test "the dearest plan that check accepts is costed exactly" {
+  station = Station {
+    ground: -500_000,
+    area: 1_000_000,
+    cut_weight: 0,
+    fill_weight: 100_000,
+    window,
+  }
+
+  plan = List.filled(500, Centimetres(1_000_000))
+  sums = totals(List.filled(500, station), List.filled(499, no_price), plan)
+  expect "{sums.cost}" == "525000000000000000000"
+}
