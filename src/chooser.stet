@@ -1,17 +1,17 @@
-// Chooses the least-cost plan (R7).
+// Chooses the least-cost plan (R7), by backward dynamic programming.
 //
-// This is backward dynamic programming without the tables. A station's tail is that station and all
-// those behind it. The least cost of a tail is convex in its first elevation, so the minimum over
-// any interval lies at the point nearest to the overall minimum, which we call the station's
-// target. One target for each station therefore says how best to continue from any elevation.
-part proofs/chooser
-
+// A station's tail is that station and everything behind it. Working from the back, we find what
+// each tail costs at least from each elevation in its range, and where the next station then goes.
+// Walls make that cost rise and fall anywhere, so no elevation can be skipped.
+import ./bill { plan_cost }
 import ./chain { Centimetres, Span, is_feasible }
-import ./earthwork { Station, plan_earthwork, station_cost }
-import ./reach { ends_are_feasible, stays_within }
+import ./crossing { Cost, Crossing }
+import ./earthwork { Station }
+import ./reach { ends_are_feasible }
+import ./walls { Price }
 
-pub fn choose(stations: [Station], links: [Span]) -> List<Centimetres>? {
-  require stations.size == links.size + 1
+pub fn choose(stations: [Station], links: [Span], prices: [Price]) -> List<Centimetres>? {
+  require stations.size == links.size + 1, prices.size == links.size
 
   // P1
   claim (result is not none)
@@ -21,7 +21,9 @@ pub fn choose(stations: [Station], links: [Span]) -> List<Centimetres>? {
   // P2
   claim if result is some(chosen) {
     every other: List<Int> {
-      if is_feasible(windows_of(stations), links, other) { not beats(stations, other, chosen) }
+      if is_feasible(windows_of(stations), links, other) {
+        not beats(stations, prices, other, chosen)
+      }
     }
   }
 
@@ -29,25 +31,17 @@ pub fn choose(stations: [Station], links: [Span]) -> List<Centimetres>? {
   claim terminates
 
   ranges = try reach.ranges(stations.map(station => station.window), links)
-  problem = Problem { stations, links, ranges }
-  targets = problem.targets()
-  chosen = problem.follow(targets)
-  prove every other: List<Int> {
-    if is_feasible(windows_of(stations), links, other) { not beats(stations, other, chosen) }
-  } by {
-    nothing_beats_following(problem, targets, chosen, other)
-  }
-
-  chosen
+  problem = Problem { stations, links, prices, ranges }
+  problem.follow(problem.tables())
 }
 
 pub spec fn windows_of(stations: [Station]) -> [Span] { stations.map(station => station.window) }
 
 // Whether `plan` costs less than `other`, or costs the same and is lower where they first differ.
-pub spec fn beats(stations: [Station], plan: [Int], other: [Int]) -> Bool {
-  require plan.size == stations.size, other.size == stations.size
+pub spec fn beats(stations: [Station], prices: [Price], plan: [Int], other: [Int]) -> Bool {
+  require plan.size == stations.size, other.size == stations.size, stations.size == prices.size + 1
 
-  saving = plan_earthwork(stations, other) - plan_earthwork(stations, plan)
+  saving = plan_cost(stations, prices, other) - plan_cost(stations, prices, plan)
   saving > 0 or (saving == 0 and any at in 0..plan.size { is_first_lower_at(at, plan, other) })
 }
 
@@ -58,93 +52,55 @@ spec fn is_first_lower_at(at: Int, plan: [Int], other: [Int]) -> Bool {
 }
 
 // A feasible site, with the range of each station (R10).
-type Problem { stations: [Station], links: [Span], ranges: [Span] }
-  claim ends_are_feasible(windows_of(@stations), @links, @ranges)
+type Problem { stations: [Station], links: [Span], prices: [Price], ranges: [Span] }
+  claim ends_are_feasible(windows_of(@stations), @links, @ranges), @prices.size == @links.size
 
-// For each station, the lowest elevation in its range at which its tail costs least.
-fn Problem.targets(self) -> List<Centimetres> {
-  claim are_targets_from(0, self, result)
-
-  var targets = @ranges.map(range => range.least)
-  for station in reverse 0..@stations.size {
-    // The targets behind are final, and the others are placeholders within their ranges.
-    invariant stays_within(@ranges, targets), are_targets_from(station, self, targets)
-
-    spec before = targets
-    targets[station] = @find_target(targets, station)
-    proof storing_a_target_keeps_the_rest(self, before, targets, station)
-  }
-
-  targets
+// The inner lists have an item for each elevation in a station's range, lowest first.
+type Tables {
+  start: Centimetres,                // Where the first station goes.
+  choices: List<List<Centimetres>>,  // Where the station behind each link goes.
 }
 
-// Bisects for the point at which the tail's cost stops falling. Only the targets behind `station`
-// are read.
-fn Problem.find_target(self, targets: [Centimetres], station: Int) -> Centimetres {
-  require targets.size == @stations.size, 0 <= station < targets.size
-  proved require stays_within(@ranges, targets)
-  claim is_target(self, targets, station, result)
+fn Problem.tables(self) -> Tables {
+  last = @links.size
+  var costs = List.filled_by(@ranges[last].size(), at => {
+    Cost(@stations[last].cost_at(@ranges[last].least + at))
+  })
 
-  range = @ranges[station]
-  var low = range.least, high = range.greatest
-  while low < high {
-    invariant range.least <= low <= high <= range.greatest
-
-    // The cost is still falling just below `low`, and has stopped falling at `high`.
-    invariant low == range.least or step_cost(self, targets, station, low - 1) < 0
-    invariant high == range.greatest or step_cost(self, targets, station, high) >= 0
-
-    middle = low + (high - low) / 2
-    if @tail_cost(targets, station, middle + 1) < @tail_cost(targets, station, middle) {
-      low = middle + 1
-    } else {
-      high = middle
-    }
+  var choices = List.filled(last, List<Centimetres>())
+  for front in reverse 0..last {
+    crossing = @crossing(front, costs)
+    choices[front] = crossing.best_choices()
+    costs = tail_costs(@stations[front], crossing, choices[front])
   }
 
-  low
+  cheapest = costs.find_min_by(cost => cost) else panic("no range is empty")
+  Tables { start: @ranges[0].least + cheapest, choices }
 }
 
-// What the tail from `first` costs if it starts at `start`, and each station behind gets as near to
-// its target as its link allows.
-fn Problem.tail_cost(self, targets: [Centimetres], first: Int, start: Centimetres) -> i128 {
-  require targets.size == @stations.size, 0 <= first < targets.size
-  proved require stays_within(@ranges, targets), @ranges[first].has(start)
-  claim result == cost_of_following(self, targets, first, start)
+// The link behind station `front`, given the `costs` of the tail behind it.
+fn Problem.crossing(self, front: Int, costs: [Cost]) -> Crossing {
+  require 0 <= front < @links.size, costs.size == @ranges[front + 1].size()
 
-  var elevation = start, total = i128(@stations[first].cost_at(start))
-  for front in first..@links.size {
-    invariant @ranges[front].has(elevation)
-    invariant cost_of_following(self, targets, first, start) - total
-      == cost_of_following(self, targets, front, elevation)
-        - station_cost(@stations[front], elevation)
-
-    elevation = nearest_across(@links[front], elevation, targets[front + 1])
-    total += @stations[front + 1].cost_at(elevation)
+  Crossing {
+    front: @ranges[front],
+    link: @links[front],
+    price: @prices[front],
+    back: @ranges[front + 1],
+    costs,
   }
-
-  total
 }
 
-// The plan that starts at the first target, and gets as near to each later one as its link allows.
-fn Problem.follow(self, targets: [Centimetres]) -> List<Centimetres> {
-  proved require targets.size == @stations.size and stays_within(@ranges, targets)
-  claim follows(self, targets, result), is_feasible(@ranges, @links, result)
+// What the tail from `station` costs from each of its elevations, if it crosses by `choices`.
+fn tail_costs(station: Station, crossing: Crossing, choices: [Centimetres]) -> List<Cost> {
+  List.filled_by(choices.size, at => {
+    from = crossing.front.least + at
+    Cost(crossing.cost(from, choices[at]) + station.cost_at(from))
+  })
+}
 
-  var plan: List<Centimetres> = [targets[0]]
-  for front, link in @links {
-    invariant plan.size == front + 1, plan[0] == targets[0]
-    invariant every i in 0..=front { @ranges[i].has(plan[i]) }
-
-    plan.push(nearest_across(link, plan[front], targets[front + 1]))
-  }
-
+fn Problem.follow(self, tables: Tables) -> List<Centimetres> {
+  var plan: List<Centimetres> = [tables.start]
+  for front, choices in tables.choices { plan.push(choices[plan[front] - @ranges[front].least]) }
   plan
-}
-
-// The elevation nearest to `target` that `link` allows behind a station at `front`.
-fn nearest_across(link: Span, front: Centimetres, target: Centimetres) -> Int {
-  claim result == nearest(link, front, target)
-
-  min(max(target, front + link.least), front + link.greatest)
 }

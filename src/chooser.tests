@@ -1,4 +1,5 @@
 import ./units { Area, Level }
+import ./walls { Band, no_price }
 
 fn station(ground: Level, area: Area) -> Station {
   Station { ground, area, cut_weight: 1, fill_weight: 1, window: Span { least: -99, greatest: 99 } }
@@ -6,14 +7,22 @@ fn station(ground: Level, area: Area) -> Station {
 
 test "the smaller station is the one that moves" {
   link = Span { least: 5, greatest: 6 }
-  expect choose([station(0, 1), station(0, 2)], [link]) == [-5, 0]
-  expect choose([station(0, 2), station(0, 1)], [link]) == [0, 5]
+  expect choose([station(0, 1), station(0, 2)], [link], [no_price]) == [-5, 0]
+  expect choose([station(0, 2), station(0, 1)], [link], [no_price]) == [0, 5]
 }
 
 test "ties go to the lowest plan" {
-  expect choose([station(5, 1)], []) == [0]
-  expect choose([station(0, 0)], []) == [-99]
-  expect choose([station(0, 1), station(0, 1)], [Span { least: 10, greatest: 10 }]) == [-10, 0]
+  expect choose([station(5, 1)], [], []) == [0]
+  expect choose([station(0, 0)], [], []) == [-99]
+  expect choose([station(0, 1), station(0, 1)], [Span { least: 10, greatest: 10 }], [no_price])
+    == [-10, 0]
+}
+
+test "earth is moved to avoid a fee, but only if that costs less" {
+  stations = [station(0, 1000), station(500, 1001)]
+  (fee, plan) = each((9, [0, 50]), (10, [0, 50]), (11, [10, 50]))
+  price = Price { length: 0, bands: [Band { over: 400, rate: 0, fee }] }
+  expect choose(stations, [Span { least: 0, greatest: 99 }], [price]) == copy plan[..]
 }
 
 // A station and the link behind it, small enough that every plan can be tried.
@@ -24,8 +33,22 @@ type Small = Int where 0 <= it <= 4
 
 fn Ends.span(self) -> Span { Span { least: 1 - @below, greatest: 1 - @below + @width } }
 
+// Up to three bands, in any order. Their fees and rates are of a size with the earthwork's cost.
+data Quote { length: Small, bands: [(Ground, Small, Small); 3], count: Small }
+
+fn Quote.price(self) -> Price {
+  bands = @bands.first_items(@count)
+    .map(((over, rate, fee)) => { Band { over: over.abs(), rate: 1000 * rate, fee } })
+
+  Price { length: @length, bands }
+}
+
 // Every feasible plan with its cost, lowest from the front first.
-fn all_plans(stations: [Station], links: [Span]) -> List<(List<Centimetres>, Int)> {
+fn all_plans(
+  stations: [Station],
+  links: [Span],
+  prices: [Price],
+) -> List<(List<Centimetres>, Int)> {
   var plans: List<(List<Centimetres>, Int)> = [([], 0)]
   for at, next in stations {
     var longer = List<(List<Centimetres>, Int)>()
@@ -37,8 +60,9 @@ fn all_plans(stations: [Station], links: [Span]) -> List<(List<Centimetres>, Int
 
         cut = next.area * max(0, next.ground - 10 * z)
         fill = next.area * max(0, 10 * z - next.ground)
+        wall = if at > 0 { prices[at - 1].cost_at(z - plan[at - 1]) } else { 0 }
         longer.push(
-          (plan + [Centimetres(z)], cost + next.cut_weight * cut + next.fill_weight * fill)
+          (plan + [Centimetres(z)], cost + next.cut_weight * cut + next.fill_weight * fill + wall)
         )
       }
     }
@@ -49,19 +73,24 @@ fn all_plans(stations: [Station], links: [Span]) -> List<(List<Centimetres>, Int
   plans
 }
 
-test "the choice is the first of the cheapest, when every plan is tried" (pieces: [Piece; 5]) {
+test "the choice is the first of the cheapest, when every plan is tried" (
+  pieces: [Piece; 5],
+  quotes: [Quote; 4],
+) {
   stations = pieces.map(piece => Station {
     ground: piece.ground,
-    area: piece.area,
+    area: 100 * piece.area,
     cut_weight: piece.cut,
     fill_weight: piece.fill,
     window: piece.window.span(),
   })
 
   links = pieces.map(piece => piece.link.span())
-  for count in 1..=pieces.size {
-    plans = all_plans(stations[..count], links)
-    expect choose(stations[..count], links[..count - 1])
-      == plans.min_by(plan => plan.1).map(plan => copy plan.0)
+  for prices in [List.filled(4, no_price), quotes.map(quote => quote.price())] {
+    for count in 1..=pieces.size {
+      plans = all_plans(stations[..count], links, prices)
+      expect choose(stations[..count], links[..count - 1], prices[..count - 1])
+        == plans.min_by(plan => plan.1).map(plan => copy plan.0)
+    }
   }
 }

@@ -1,4 +1,4 @@
-// Sets finished elevations on a terraced slope, at the least cost of cut and fill.
+// Sets finished elevations on a terraced slope, at the least cost of cut, fill and walls.
 import io
 import system { Setting }
 import unix { Stderr }
@@ -59,7 +59,7 @@ fn solve(site: Site) {
 
   claim never panics
 
-  plan = chooser.choose(site.stations, site.links) else fail infeasible(site)
+  plan = chooser.choose(site.stations, site.links, site.prices) else fail infeasible(site)
   print(report.solution(site, plan))
 }
 
@@ -119,7 +119,8 @@ fn check_plan(site: Site, plan: [Centimetres]) -> u8 {
     return 1
   }
 
-  best = chooser.choose(site.stations, site.links) else panic("a plan with no breach is feasible")
+  best = chooser.choose(site.stations, site.links, site.prices)
+    else panic("a plan with no breach is feasible")
   print(report.passed_check(site, totals, bill.totals(site.stations, site.prices, best).cost))
   0
 }
