@@ -5,6 +5,7 @@ import ./earthwork { Station }
 import ./fields { FaultKind, is_name }
 import ./lines { Field }
 import ./numerals { number_in }
+import ./walls { Band, Price }
 
 // The first fault of a site's line, after `link_count` links and the stations in `names`.
 pub spec fn site_line_fault(
@@ -49,11 +50,40 @@ spec fn grade_fault(values: [Field]) -> FaultKind? {
 }
 
 spec fn wall_fault(values: [Field]) -> FaultKind? {
-  if values.size < 2 { return :missing }
-  if values.size > 2 { return :malformed }
+  if values.size > 15 { return :malformed }
+  if values.size is not 2 | 6 | 9 | 12 | 15 { return :missing }
   number_fault(values[0], 3, 0, 50_000)
     else number_fault(values[1], 3, 0, 50_000)
+    else price_fault(values[2..])
     else order_fault(values[0], values[1], 3)
+    else overs_fault(values[2..])
+}
+
+// Here and below, `quote` is LENGTH and the bands, or is empty.
+spec fn price_fault(quote: [Field]) -> FaultKind? {
+  if quote.size == 0 { return none }
+  number_fault(quote[0], 2, 0, 100_000) else bands_fault(quote, band_count(quote))
+}
+
+spec fn band_count(quote: [Field]) -> Int { quote.size / 3 }
+
+// The first fault in the first `count` bands.
+pub spec fn bands_fault(quote: [Field], count: Int) -> FaultKind? {
+  if count <= 0 or 3 * count >= quote.size { return none }
+  bands_fault(quote, count - 1)
+    else number_fault(quote[3 * count - 2], 3, 0, 50_000)
+    else number_fault(quote[3 * count - 1], 2, 0, 1_000_000)
+    else number_fault(quote[3 * count], 2, 0, 100_000_000)
+}
+
+spec fn overs_fault(quote: [Field]) -> FaultKind? {
+  is_out_of_order = any i in 1..band_count(quote) {
+    number_in(quote[3 * i - 2], 3) is some(before)
+      and number_in(quote[3 * i + 1], 3) is some(over)
+      and over <= before
+  }
+
+  fault_if(is_out_of_order, :malformed)
 }
 
 // The first fault of a plan's line. `elevations` has those read so far, beside the site's `names`.
@@ -70,6 +100,7 @@ pub spec fn plan_line_fault(
       or keyword == "cut"
       or keyword == "fill"
       or keyword == "net"
+      or keyword == "walls"
       or keyword == "cost" {
     return none
   }
@@ -118,17 +149,33 @@ spec fn describes_window(ground: Int, bounds: [Field], window: Span) -> Bool {
 }
 
 // R3
-pub spec fn describes_wall(values: [Field], rises: Span) -> Bool {
-  values.size == 2
+pub spec fn describes_wall(values: [Field], rises: Span, price: Price) -> Bool {
+  values.size >= 2
     and number_in(values[0], 3) is some(least)
     and number_in(values[1], 3) is some(greatest)
     and rises.least == least.ceil_div(10)
     and rises.greatest == greatest.floor_div(10)
+    and describes_price(values[2..], price)
+}
+
+pub spec fn describes_price(quote: [Field], price: Price) -> Bool {
+  if quote.size == 0 { return price.bands.size == 0 }
+  quote.size == 1 + 3 * price.bands.size
+    and number_in(quote[0], 2) == price.length
+    and every i, band in price.bands { describes_band(quote[3 * i + 1..3 * i + 4], band) }
+}
+
+spec fn describes_band(values: [Field], band: Band) -> Bool {
+  values is [over, rate, fee]
+    and number_in(over, 3) == band.over
+    and number_in(rate, 2) == band.rate
+    and number_in(fee, 2) == band.fee
 }
 
 // R4
-pub spec fn describes_grade(values: [Field], rises: Span) -> Bool {
+pub spec fn describes_grade(values: [Field], rises: Span, price: Price) -> Bool {
   values.size == 3
+    and price.bands.size == 0
     and number_in(values[0], 3) is some(run)
     and number_in(values[1], 2) is some(least)
     and number_in(values[2], 2) is some(greatest)

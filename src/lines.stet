@@ -4,8 +4,8 @@ import ./long_fields
 
 pub type Field = List<u8>
 
-// The longest valid line has eight fields, and a ninth shows that there are too many.
-const kept_fields = 9
+// The longest valid line is a wall with four bands. It has 16 fields, and one more is too many.
+const kept_fields = 17
 
 pub data Line { number: Int, fields: List<Field> } where fields.size >= 1
 
@@ -18,7 +18,7 @@ pub type Splitter {
   holds_return: Bool = false,  // The last byte was a CR, which is dropped if an LF comes next.
 }
   // However long a line is, little of it is held in memory.
-  claim @fields.size <= 9, every field in @fields { field.size <= 100 }
+  claim @fields.size <= 17, every field in @fields { field.size <= 100 }
 
 pub fn Splitter.new() -> Splitter { Splitter {} }
 

@@ -29,17 +29,18 @@ test "only a space, a tab, a # or an LF ends a field, and only an LF ends a comm
   expect (split(concat(["#", field])) != []) == (byte == '\n')
 }
 
-test "fields after the ninth are dropped" {
-  expect split("1 2 3 4 5 6 7 8 99 10 11\na") == ["1:1|2|3|4|5|6|7|8|99", "2:a"]
+test "fields after the 17th are dropped" {
+  expect split("1 2 3 4 5 6 7 8 9 10 11 12 13 14 15 16 177 18 19\na")
+    == ["1:1|2|3|4|5|6|7|8|9|10|11|12|13|14|15|16|177", "2:a"]
 }
 
-// The spec's text form, on the whole text at once. Like the splitter, it keeps nine fields, and 63
+// The spec's text form, on the whole text at once. Like the splitter, it keeps 17 fields, and 63
 // bytes of a field that isn't a number.
 fn split_plainly(text: Str) -> List<Text> {
   var lines = List<Text>()
   for at, line in text.replace("\r\n", "\n").split('\n').list() {
     fields = line.cut('#').0.replace("\t", " ").split(' ').filter(field => not field.is_empty())
-    kept = fields.first_items(9).map(field => field.first_bytes(63))
+    kept = fields.first_items(17).map(field => field.first_bytes(63))
     if not kept.is_empty() { lines.push("{at + 1}:{kept.join("|")}") }
   }
 

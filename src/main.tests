@@ -87,6 +87,101 @@ test "the examples of check" with scenarios {
   })
 }
 
+const garden_wall = "wall 0.3 1.2 12 0 300 0 1 420 1500\n"
+
+const priced_garden = "station street 0 100.000 0 0 100 100\n{garden_wall}"
+  + "station t1f 30 100.600 18 25\ngrade 5 1 3\nstation t1b 30 101.900 18 25\n{garden_wall}"
+  + "station t2f 30 102.100 18 25\ngrade 5 1 3\nstation t2b 30 103.300 18 25\n{garden_wall}"
+  + "station t3f 30 103.500 18 25\ngrade 5 1 3\nstation t3b 30 104.400 18 25\n"
+  + "wall 0 1.2 12 0 300 0 1 420 1500\nstation house 0 104.600 0 0 104.5 104.5\n"
+
+test "solve lowers a wall if that saves more than the earth costs" with scenarios {
+  with_tool(() => {
+    site = "station a 10 0.000 2 1\nwall 0.5 1.0 10 0 5 0\nstation b 10 2.000 2 1\n"
+    expect run_on("solve", site) == printed(
+      "station a 1.50 1.500\nwall 0.50 25.000000\nstation b 2.00 0.000\ncut 0.0000\n"
+        + "fill 15.0000\nnet 15.0000\nwalls 25.000000\ncost 40.000000\n"
+    )
+    expect run_on("solve", priced_garden) == printed(
+      "station street 100.00 0.000\nwall 1.00 3600.000000\nstation t1f 101.00 0.400\n"
+        + "grade 0.15\nstation t1b 101.15 -0.750\nwall 1.00 3600.000000\n"
+        + "station t2f 102.15 0.050\ngrade 0.15\nstation t2b 102.30 -1.000\n"
+        + "wall 1.05 6792.000000\nstation t3f 103.35 -0.150\ngrade 0.15\n"
+        + "station t3b 103.50 -0.900\nwall 1.00 3600.000000\nstation house 104.50 -0.100\n"
+        + "cut 84.0000\nfill 13.5000\nnet -70.5000\nwalls 17592.000000\ncost 19441.500000\n"
+    )
+  })
+}
+
+test "solve stops short of a fee, and may leave a wall out" with scenarios {
+  with_tool(() => {
+    site = "station a 0 0 0 0 0 0\nwall 0 2 2 0 10 0 1.005 10 100\nstation b 10 1.3 10 10\n"
+      + "wall 0 1\nstation c 1 1.5 1 1\nwall 0 1 5 0 1 50\nstation d 1 1.6 1 1\n"
+    expect run_on("solve", site) == printed(
+      "station a 0.00 0.000\nwall 1.00 20.000000\nstation b 1.00 -0.300\nwall 0.50\n"
+        + "station c 1.50 0.000\nwall 0.00 0.000000\nstation d 1.50 -0.100\ncut 3.1000\n"
+        + "fill 0.0000\nnet -3.1000\nwalls 20.000000\ncost 50.100000\n"
+    )
+  })
+}
+
+test "solve raises a wall into a cheaper band" with scenarios {
+  with_tool(() => {
+    site =
+      "station a 1 0 1 1\nwall 0.1 1 1 0 0 0.21 0.5 0 0 0.7 1 0 2 0 0\n" + "station b 1 0.3 1 1\n"
+    expect run_command("solve -", input: site) == printed(
+      "station a -0.21 -0.210\nwall 0.51 0.000000\nstation b 0.30 0.000\ncut 0.2100\n"
+        + "fill 0.0000\nnet -0.2100\nwalls 0.000000\ncost 0.210000\n"
+    )
+  })
+}
+
+test "check prices the walls itself, and measures the excess with them" with scenarios {
+  with_tool(() => {
+    plan = "station street 100.00\nwall 0.80 1.000000\nstation t1f 100.80\n"
+      + "station t1b 100.95\nstation t2f 102.15\nstation t2b 102.30\nstation t3f 103.50\n"
+      + "station t3b 103.65\nstation house 104.50\nwalls 1.000000\n"
+    expect run_check(priced_garden, plan) == printed(
+      "cut 81.0000\nfill 7.5000\nnet -73.5000\nwalls 21036.000000\ncost 22681.500000\n"
+        + "excess 3240.000000\n"
+    )
+  })
+}
+
+test "check prices walls that breach their limits too" with scenarios {
+  with_tool(() => {
+    write_file(
+      "s.txt",
+      "station a 1 0 1 1\nwall 0.5 1 2.25 0 10.01 5\nstation b 1 1 1 1\nwall 0.5 1 2 0 10 5\n"
+        + "station c 1 2 1 1\n",
+    )
+    plan = "station a 0\nstation b 1.51\nstation c 1.2\n"
+    expect run_command("check s.txt -", input: plan) == breached(
+      "above a b\nbelow b c\ncut 0.8000\nfill 0.5100\nnet -0.2900\nwalls 39.008975\n"
+        + "cost 40.318975\n"
+    )
+  })
+}
+
+test "a band that's cut short or out of order is refused at its line" with scenarios {
+  with_tool(() => {
+    short = "station a 1 0 1 1\nwall 0 1.2 12 0 300 0 1 420\nstation b 1 1 1 1\n"
+    expect run_on("solve", short) == refused(4, "missing: s.txt: line 2: too few fields")
+    unordered = "station a 1 0 1 1\nwall 0 1.2 12 0 300 0 1 420 1500\nstation b 1 1 1 1\n"
+      + "wall 0 1.2 12 1 300 0 1.000 420 1500\nstation c 1 2 1 1\n"
+    expect run_on("ranges", unordered)
+      == refused(4, "malformed: s.txt: line 4: OVER isn't above the one before")
+  })
+}
+
+test "a wall's 16th value is seen, however many follow" with scenarios {
+  wall = "wall 0 1 1 0 0 0 1 0 0 2 0 0 3 0 0" + " 4".repeat(each(1, 2, 3, 30))
+  with_tool(() => {
+    expect run_on("solve", "station a 1 0 1 1\n{wall}\nstation b 1 0 1 1\n")
+      == refused(4, "malformed: s.txt: line 2: too many fields")
+  })
+}
+
 test "checking against an infeasible site lists breaches" with scenarios {
   with_tool(() => {
     site = "station a 1 0 1 1 60 -\nwall 0 1\nstation b 0 0 1 1\n"
@@ -115,6 +210,7 @@ test "a plan's lines are checked in the order of R12" with scenarios {
     ("station c -1000.01", "limit: p.txt: line 1: ELEV is out of range"),
     ("station A 10000", "unknown: p.txt: line 1: the site has no station A"),
     ("station a -1000 é\nstation a 1", "malformed: p.txt: line 2: station a is repeated"),
+    ("walls é", "missing: p.txt: station a has no elevation"),
     ("wall é", "missing: p.txt: station a has no elevation"),
   )
   with_tool(() => { expect run_check(wall_site, plan) == refused(4, message) })

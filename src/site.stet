@@ -5,10 +5,11 @@ import ./fields { Fault, out_of_range, read_name, read_number }
 import ./line_rules
 import ./lines { Field }
 import ./rounding
-import ./units { Area, Height, Level, Run, Slope, Weight }
-import ./walls { Price, no_price }
+import ./units { Area, Fee, Height, Length, Level, Rate, Run, Slope, Weight }
+import ./walls { Band, Price, no_price }
 
 const max_stations = 500
+const max_wall_values = 15
 
 pub type LinkKind = grade | wall
 
@@ -66,12 +67,14 @@ pub fn SiteReader.add_line(edit self, keyword: [u8], values: [Field]) {
   claim if succeeds and keyword != "station" {
     @link_kinds.last() is some(kind)
       and @links.last() is some(rises)
+      and @prices.last() is some(price)
       and match kind {
-        :grade => keyword == "grade" and line_rules.describes_grade(values, rises)
-        :wall => keyword == "wall" and line_rules.describes_wall(values, rises)
+        :grade => keyword == "grade" and line_rules.describes_grade(values, rises, price)
+        :wall => keyword == "wall" and line_rules.describes_wall(values, rises, price)
       }
       and @link_kinds == old @link_kinds + [kind]
       and @links == old @links + [rises]
+      and @prices == old @prices + [price]
       and @names == old @names
       and @stations == old @stations
   }
@@ -133,13 +136,14 @@ fn SiteReader.add_station(edit self, values: [Field]) {
 
 fn SiteReader.add_link(edit self, kind: LinkKind, values: [Field]) {
   if @needs_station() { fail Fault(:malformed, "expected a station") }
-  @links.push(match kind {
-    :grade => read_grade(values)
+  (rises, price) = match kind {
+    :grade => (read_grade(values), no_price)
     :wall => read_wall(values)
-  })
+  }
 
   @link_kinds.push(kind)
-  @prices.push(no_price)
+  @links.push(rises)
+  @prices.push(price)
 }
 
 // `bounds` is LOW and HIGH, or is empty.
@@ -163,12 +167,35 @@ fn read_grade(values: [Field]) -> Span {
   rounding.grade_rises(run, least, greatest)
 }
 
-fn read_wall(values: [Field]) -> Span {
-  check_count(values, 2)
+fn read_wall(values: [Field]) -> (Span, Price) {
+  check_count(values, if values.size is 2 | 6 | 9 | 12 { values.size } else { max_wall_values })
   least = read_height(values[0], "MIN")
   greatest = read_height(values[1], "MAX")
+  price = read_price(values[2..])
   check_order(least, greatest)
-  rounding.wall_rises(least, greatest)
+  for at in 1..price.bands.size {
+    if price.bands[at].over <= price.bands[at - 1].over {
+      fail Fault(:malformed, "OVER isn't above the one before")
+    }
+  }
+
+  (rounding.wall_rises(least, greatest), price)
+}
+
+// `quote` is LENGTH and three values for each band, or is empty.
+fn read_price(quote: [Field]) -> Price {
+  if quote.is_empty() { return no_price }
+  length = Length.of(read_number(quote[0], "LENGTH", 2)) else fail out_of_range("LENGTH")
+  var bands = List<Band>()
+  for at in 0..quote.size / 3 { bands.push(read_band(quote[3 * at + 1..3 * at + 4])) }
+  Price { length, bands }
+}
+
+fn read_band(values: [Field]) -> Band {
+  over = read_height(values[0], "OVER")
+  rate = Rate.of(read_number(values[1], "RATE", 2)) else fail out_of_range("RATE")
+  fee = Fee.of(read_number(values[2], "FEE", 2)) else fail out_of_range("FEE")
+  Band { over, rate, fee }
 }
 
 fn check_count(values: [Field], count: Int) {

@@ -37,8 +37,8 @@ test "stations and links alternate, and a line's place is checked before its fie
 test "fields are counted before they're read" {
   expect fault_of(each("station", "station ! 1 0 1", "station ! 1 0 1 1 0")) == :missing
   expect fault_of("station a -1 0 1 1 0 0 0") == :malformed
-  expect link_fault(each("wall x", "grade x 1")) == :missing
-  expect link_fault(each("wall -1 1 1", "grade 0 1 1 1")) == :malformed
+  expect link_fault(each("wall x", "wall -1 1 1", "grade x 1")) == :missing
+  expect link_fault("grade 0 1 1 1") == :malformed
 }
 
 test "the ends of each range are allowed" {
@@ -90,4 +90,61 @@ test "the 501st station is one too many, if nothing else is wrong with it" {
   expect fault_of(full) is none
   expect fault_of("{full}; wall 0 1; station last 1 0 1 1") == :limit
   expect fault_of("{full}; wall 0 1; station s0 1 0 1 1") == :malformed
+}
+
+test "a wall's price is read in the spec's units, and other links have none" {
+  site = read_site(
+    "station a 1 0 1 1; wall 0.3 1.2 12.5 0 300 0 1.005 4.2 15.01; station b 1 0 1 1; wall 0 1;"
+      + "station c 1 0 1 1; grade 1 0 1; station d 1 0 1 1"
+  )
+
+  bands: List<Band> = [
+    Band { over: 0, rate: 30_000, fee: 0 },
+    Band { over: 1005, rate: 420, fee: 1501 },
+  ]
+  expect site.prices == [Price { length: 1250, bands }, no_price, no_price]
+  expect site.links[0] == Span { least: 30, greatest: 120 }
+}
+
+test "a wall has 2, 6, 9, 12 or 15 values, and they're counted before they're read" {
+  count = each(0..=20)
+  values = List.filled_by(count, i => "{i}").join(" ")
+  if count is 2 | 6 | 9 | 12 | 15 {
+    expect link_fault("wall {values}") is none
+  } else {
+    expect link_fault("wall {values}") == if count > 15 { :malformed } else { :missing }
+    expect link_fault("wall" + " -1".repeat(count)) == link_fault("wall {values}")
+  }
+}
+
+test "each field of a price has its own places and range" {
+  expect link_fault(each("wall 1 2 0 0 0 0", "wall 1 2 1000 50 10000 1000000")) is none
+  expect link_fault("wall 1 2 {each("-0.01", "1000.01")} 0 0 0") == :limit
+  expect link_fault("wall 1 2 1.000 0 0 0") == :malformed
+}
+
+test "every band's places and ranges are checked" {
+  earlier = each("", "0 0 0", "0 0 0 0.001 0 0", "0 0 0 0.001 0 0 0.002 0 0")
+  for band in [
+    "-0.001 0 0", "50.001 0 0", "1 -0.01 0", "1 10000.01 0", "1 0 -0.01", "1 0 1000000.01",
+  ] {
+    expect link_fault("wall 1 2 1 {earlier} {band}") == :limit
+  }
+
+  for band in ["1.0000 0 0", "1 0.000 0", "1 0 0.000", "- 0 0"] {
+    expect link_fault("wall 1 2 1 {earlier} {band}") == :malformed
+  }
+}
+
+test "each OVER must exceed the one before, which is checked after every field" {
+  (a, b, c, d) = each((1, 1, 2, 3), (1, 2, 2, 3), (1, 2, 3, 3), (2, 1, 3, 4), (1, 2, 4, 3))
+  expect link_fault("wall 0 1 1 {a} 0 0 {b} 0 0 {c} 0 0 {d} 0 0") == :malformed
+  expect link_fault("wall 0 1 1 {a} 0 0 {b} 0 0 {c} 0 0 {d} 0 -1") == :limit
+}
+
+test "a price's fields are checked from the left, and before MIN is compared with MAX" {
+  expect link_fault(each("wall 2 1 1 0 0 -1", "wall 0 1 -1 x 0 0", "wall 0 1 1 0 0 -1 x 0 0"))
+    == :limit
+  expect link_fault(each("wall 2 1 1 0 0 0", "wall 0 x -1 0 0 0", "wall 0 1 1 0 x -1"))
+    == :malformed
 }
