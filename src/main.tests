@@ -271,7 +271,7 @@ test "output that can't be written is a failure" with scenarios {
 
 test "solve and ranges print what the model does, or name the same station" (seed: u64)
     with scenarios {
-  site = tight_sites.draw(seed).site
+  site = tight_sites.draw(seed, is_priced: each(false, true)).site
   with_tool(() => {
     expect run_on("solve", site) == model.solve(site)
     expect run_on("ranges", site) == model.ranges(site)
@@ -279,9 +279,25 @@ test "solve and ranges print what the model does, or name the same station" (see
 }
 
 test "check prints what the model does" (seed: u64) with scenarios {
-  sample = tight_sites.draw(seed)
+  sample = tight_sites.draw(seed, is_priced: each(false, true))
   with_tool(() => {
     expect run_check(sample.site, sample.plan) == model.check_plan(sample.site, sample.plan)
+  })
+}
+
+fn lines_starting(words: [Str], text: Str) -> List<Text> {
+  text.lines().filter(line => words.has(line.cut(' ').0)).map(line => "{line}")
+}
+
+test "prices change no range, no breach and no refusal" (seed: u64) with scenarios {
+  free = tight_sites.draw(seed, is_priced: false)
+  priced = tight_sites.draw(seed, is_priced: true).site
+  kinds: List<Str> = ["low", "high", "below", "above"]
+  with_tool(() => {
+    expect run_on("ranges", priced) == run_on("ranges", free.site)
+    expect run_on("solve", priced).stderr == run_on("solve", free.site).stderr
+    expect lines_starting(kinds, run_check(priced, free.plan).stdout)
+      == lines_starting(kinds, run_check(free.site, free.plan).stdout)
   })
 }
 
@@ -289,7 +305,8 @@ test "P6: check passes what solve prints, with no excess" (pieces: Pieces) with 
   with_tool(() => {
     solved = run_on("solve", site_text(pieces))
     expect solved.exit_code == 0
-    totals = solved.stdout.lines().last_items(4).join("\n")
+    is_priced = pieces[1..].any(piece => piece.is_wall and piece.quote is not none)
+    totals = solved.stdout.lines().last_items(if is_priced { 5 } else { 4 }).join("\n")
     expect run_command("check s.txt -", input: solved.stdout)
       == printed("{totals}\nexcess 0.000000\n")
   })
@@ -348,7 +365,7 @@ test "a range keeps to its station's own bounds, as R10 says and P7 overlooks" w
 test "the drawn sites are often feasible, and are blocked at every position" {
   var feasible = 0, blocked_at = Set<Int>()
   for seed in 0..300 {
-    site = tight_sites.draw(u64(seed)).site
+    site = tight_sites.draw(u64(seed), is_priced: false).site
     answer = model.ranges(site)
     if answer.stdout.lines().size >= 3 { feasible += 1 }
     if answer.stderr.words().last() is some(name) {
@@ -361,10 +378,23 @@ test "the drawn sites are often feasible, and are blocked at every position" {
   expect blocked_at.keys().sorted() == [0, 1, 2, 3, 4, 5, 6]
 }
 
+test "the drawn prices often change the best plan" {
+  var changed = 0
+  for seed in 0..300 {
+    plans = [false, true].map(is_priced => {
+      lines_starting(["station"], model.solve(tight_sites.draw(u64(seed), is_priced).site).stdout)
+    })
+
+    if plans[0] != plans[1] { changed += 1 }
+  }
+
+  expect changed >= 20
+}
+
 test "the drawn plans often have an excess, and make every kind of breach" {
   var with_excess = 0, later_breaches = Set<Text>()
   for seed in 0..300 {
-    sample = tight_sites.draw(u64(seed))
+    sample = tight_sites.draw(u64(seed), is_priced: false)
     answer = model.check_plan(sample.site, sample.plan)
     if answer.exit_code == 0 and not answer.stdout.contains("excess 0.000000") { with_excess += 1 }
     for line in answer.stdout.lines()[2..] { later_breaches.add(line.cut(' ').0) }

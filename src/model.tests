@@ -5,7 +5,8 @@ import server/scenarios { CommandResult }
 
 data Limits { least: Int, greatest: Int }  // centimetres
 data Station { name: Text, area: Int, ground: Int, cut: Int, fill: Int, window: Limits }
-data Link { keyword: Text, rises: Limits }
+data Band { over: Int, rate: Int, fee: Int }
+data Link { keyword: Text, rises: Limits, length: Int = 0, bands: List<Band> = [] }
 data Site { stations: List<Station> = [], links: List<Link> = [] }
 
 pub fn solve(site_text: Str) -> CommandResult {
@@ -17,7 +18,10 @@ pub fn solve(site_text: Str) -> CommandResult {
     move = 10 * plan[at] - station.ground
     stdout.add("station {station.name} {decimal.text(plan[at], 2)} {decimal.text(move, 3)}\n")
     if site.links.get(at) is some(link) {
-      stdout.add("{link.keyword} {decimal.text(plan[at + 1] - plan[at], 2)}\n")
+      rise = plan[at + 1] - plan[at]
+      stdout.add("{link.keyword} {decimal.text(rise, 2)}")
+      if not link.bands.is_empty() { stdout.add(" {decimal.text(link.cost(rise), 6)}") }
+      stdout.add("\n")
     }
   }
 
@@ -60,7 +64,7 @@ pub fn check_plan(site_text: Str, plan_text: Str) -> CommandResult {
     return CommandResult { exit_code: 1, stdout: breaches + site.totals(plan) }
   }
 
-  excess = site.earthwork(plan).cost - site.earthwork(site.best_plan()).cost
+  excess = site.cost(plan) - site.cost(site.best_plan())
   CommandResult { stdout: site.totals(plan) + "excess {decimal.text(excess, 6)}\n" }
 }
 
@@ -83,9 +87,19 @@ fn read_site(text: Str) -> Site {
   var site = Site {}
   for words in lines_of(text) {
     match words {
-      ["wall", least, greatest] => {
+      ["wall", least, greatest, ..] => {
         rises = rounded(number(least, 3), number(greatest, 3), 10)
-        site.links.push(Link { keyword: "wall", rises })
+        var wall = Link { keyword: "wall", rises }
+        if words.size > 3 { wall.length = number(words[3], 2) }
+        for at in 4..words.size by 3 {
+          wall.bands.push(Band {
+            over: number(words[at], 3),
+            rate: number(words[at + 1], 2),
+            fee: number(words[at + 2], 2),
+          })
+        }
+
+        site.links.push(wall)
       }
       ["grade", length, least, greatest] => {
         run = number(length, 3)
@@ -161,7 +175,7 @@ fn Site.feasible_plans(self) -> List<List<Int>> {
 
 // R7
 fn Site.best_plan(self) -> List<Int> {
-  costed = @feasible_plans().map(plan => (@earthwork(plan).cost, copy plan))
+  costed = @feasible_plans().map(plan => (@cost(plan), copy plan))
   (costed.min() else panic("no plan is feasible")).1
 }
 
@@ -181,8 +195,29 @@ fn Site.earthwork(self, plan: [Int]) -> Earthwork {
   sums
 }
 
+// R13. This works in ten-millionths, from the height in millimetres.
+fn Link.cost(self, rise: Int) -> i128 {
+  height = i128(10 * rise)
+  var cost: i128 = 0
+  for band in @bands {
+    if band.over < height { cost = height * band.rate * @length + 100_000 * band.fee }
+  }
+
+  cost / 10
+}
+
+fn Site.walls(self, plan: [Int]) -> i128 {
+  var sum: i128 = 0
+  for at, link in @links { sum += link.cost(plan[at + 1] - plan[at]) }
+  sum
+}
+
+fn Site.cost(self, plan: [Int]) -> i128 { @earthwork(plan).cost + @walls(plan) }
+
 fn Site.totals(self, plan: [Int]) -> Text {
   sums = @earthwork(plan)
+  is_priced = @links.any(link => not link.bands.is_empty())
+  walls = if is_priced { "walls {decimal.text(@walls(plan), 6)}\n" } else { "" }
   "cut {decimal.text(sums.cut, 4)}\nfill {decimal.text(sums.fill, 4)}\n"
-    + "net {decimal.text(sums.fill - sums.cut, 4)}\ncost {decimal.text(sums.cost, 6)}\n"
+    + "net {decimal.text(sums.fill - sums.cut, 4)}\n{walls}cost {decimal.text(@cost(plan), 6)}\n"
 }

@@ -7,9 +7,11 @@ import random { Rng }
 pub data Sample { site: Text, plan: Text }
 
 const names: List<Text> = ["a", "A", "b2", "-", "7", "wall", "Top_terrace-20-bytes"]
-const ignored_keywords: List<Text> = ["grade", "wall", "cut", "fill", "net", "cost"]
+const ignored_keywords: List<Text> = ["grade", "wall", "cut", "fill", "net", "walls", "cost"]
 
-pub fn draw(seed: u64) -> Sample {
+// A seed gives the same limits and the same plan, with prices or without.
+pub fn draw(seed: u64, is_priced: Bool) -> Sample {
+  var price_rng = random.new(~seed)
   var rng = random.new(seed), lines = List<List<Text>>(), plan = List<List<Text>>()
 
   // Half of the sites start near zero, where signs change.
@@ -20,7 +22,9 @@ pub fn draw(seed: u64) -> Sample {
       reach = one_of(edit rng, [3, 1000])
       rise = rng.between(-reach, reach)
       is_wall = rise >= 0 and rng.chance(0.7)
-      lines.push(if is_wall { wall(edit rng, 10 * rise) } else { grade(edit rng, 10 * rise) })
+      link = if is_wall { wall(edit rng, 10 * rise) } else { grade(edit rng, 10 * rise) }
+      has_price = is_wall and is_priced and price_rng.chance(0.8)
+      lines.push(if has_price { link + price(edit price_rng, 10 * rise) } else { link })
       elevation += rise
     }
 
@@ -93,6 +97,20 @@ fn amount(edit rng: Rng, greatest: Int, places: decimal.Places) -> Text {
 fn wall(edit rng: Rng, rise: Int) -> List<Text> {
   (least, greatest) = limits_near(edit rng, rise)
   ["wall", spelled(edit rng, max(least, 0), 3), spelled(edit rng, max(greatest, 0), 3)]
+}
+
+// LENGTH and some bands, most of which begin among the heights that the wall may have.
+fn price(edit rng: Rng, rise: Int) -> List<Text> {
+  var fields: List<Text> = [amount(edit rng, 100_000, 2)]
+  var over = one_of(edit rng, [0, max(rise - 20, 0), max(rise - rng.below(30), 0)])
+  for _ in 0..rng.between(1, 4) {
+    fields.push(spelled(edit rng, over, 3))
+    fields.push(amount(edit rng, 1_000_000, 2))
+    fields.push(amount(edit rng, 100_000_000, 2))
+    over = max(over, rise - 20) + one_of(edit rng, [10, rng.between(1, 25)])
+  }
+
+  fields
 }
 
 fn grade(edit rng: Rng, rise: Int) -> List<Text> {

@@ -28,6 +28,37 @@ timeout 10 "$PROGRAM" ranges site > out
 grep -qx 'station s1 50.00 100.10' out
 grep -qx 'station s500 99.90 150.00' out
 
+# The most work: every range is 100 m, and every wall can be free or in any of four bands.
+largest_site 100 'wall 0 50 1000 10 10000 9 20 5000 1000000 30 1 0 40 7000 5' > site
+timeout 10 "$PROGRAM" solve site > plan
+test "$(grep -c '^station s[0-9]* 100.00 0.000$' plan)" = 500
+timeout 10 "$PROGRAM" check site plan > out
+test "$(tail -n 1 out)" = 'excess 0.000000'
+
+# The staircase again, with walls whose only free height is 0.11 m.
+largest_site 100 'wall 0.1 50 1000 0 10000 1000000 0.1 0 0 0.11 10000 1000000 25 1 1' \
+  | sed 's/100000 100 1000 1000/1 100 1 1/' > site
+timeout 10 "$PROGRAM" solve site > plan
+test "$(grep -c '^wall 0.11 0.000000$' plan)" = 499
+timeout 10 "$PROGRAM" check site plan > out
+diff - out <<END
+cut 3451.2500
+fill 3423.7500
+net -27.5000
+walls 0.000000
+cost 6875.000000
+excess 0.000000
+END
+
+# The dearest walls: every other one is 10,500 m high, and the rest fall as far and are free.
+largest_site -500 'wall 0 50 1000 0 10000 1000000' > site
+awk '$1 == "station" { print $1, $2, (n++ % 2 ? 10000 : -500) }' site > plan
+code=0
+timeout 10 "$PROGRAM" check site plan > out || code=$?
+test "$code" = 1
+grep -qx 'walls 26250250000000.000000' out
+grep -qx 'cost 288750250000000.000000' out
+
 # The dearest plan costs more than 64 bits hold.
 largest_site -500 'grade 1000 -100 100' > site
 awk '$1 == "station" { print $1, $2, 10000 }' site > plan
