@@ -3,12 +3,15 @@
 // A station's tail is that station and everything behind it. Working from the back, we find what
 // each tail costs at least from each elevation in its range, and where the next station then goes.
 // Walls make that cost rise and fall anywhere, so no elevation can be skipped.
+part proofs/chooser
+
 import ./bill { plan_cost }
 import ./chain { Centimetres, Span, is_feasible }
-import ./crossing { Cost, Crossing }
-import ./earthwork { Station }
+import ./crossing { Cost, Crossing, are_best_below, cost_across }
+import ./earthwork { Station, station_cost }
 import ./reach { ends_are_feasible }
-import ./walls { Price }
+import ./sliding
+import ./walls { Price, wall_cost }
 
 pub fn choose(stations: [Station], links: [Span], prices: [Price]) -> List<Centimetres>? {
   require stations.size == links.size + 1, prices.size == links.size
@@ -32,7 +35,17 @@ pub fn choose(stations: [Station], links: [Span], prices: [Price]) -> List<Centi
 
   ranges = try reach.ranges(stations.map(station => station.window), links)
   problem = Problem { stations, links, prices, ranges }
-  problem.follow(problem.tables())
+  tables = problem.tables()
+  chosen = problem.follow(tables)
+  prove every other: List<Int> {
+    if is_feasible(windows_of(stations), links, other) {
+      not beats(stations, prices, other, chosen)
+    }
+  } by {
+    nothing_beats_following(problem, tables, chosen, other)
+  }
+
+  chosen
 }
 
 pub spec fn windows_of(stations: [Station]) -> [Span] { stations.map(station => station.window) }
@@ -57,25 +70,31 @@ type Problem { stations: [Station], links: [Span], prices: [Price], ranges: [Spa
 
 // The inner lists have an item for each elevation in a station's range, lowest first.
 type Tables {
-  start: Centimetres,                // Where the first station goes.
-  choices: List<List<Centimetres>>,  // Where the station behind each link goes.
+  start: Centimetres,                  // Where the first station goes.
+  choices: List<List<Centimetres>>,    // Where the station behind each link goes.
+  costs: ProofOnly<List<List<Cost>>>,  // What each tail costs. The code keeps only the latest.
 }
 
 fn Problem.tables(self) -> Tables {
-  last = @links.size
-  var costs = List.filled_by(@ranges[last].size(), at => {
-    Cost(@stations[last].cost_at(@ranges[last].least + at))
-  })
+  claim are_solved(self, result)
+  claim never panics
 
+  last = @links.size
+  var costs = own_costs(@stations[last], @ranges[last])
   var choices = List.filled(last, List<Centimetres>())
+  spec var all_costs = range_list(0, last + 1).map(_ => costs)
   for front in reverse 0..last {
+    invariant are_solved_from(front, self, choices, all_costs), all_costs[front] == costs
+    invariant every cost in costs { cost <= (last + 1 - front) * most_per_station }
+
     crossing = @crossing(front, costs)
     choices[front] = crossing.best_choices()
     costs = tail_costs(@stations[front], crossing, choices[front])
+    spec all_costs = all_costs.with_item_at(front, costs)
   }
 
   cheapest = costs.find_min_by(cost => cost) else panic("no range is empty")
-  Tables { start: @ranges[0].least + cheapest, choices }
+  Tables { start: @ranges[0].least + cheapest, choices, costs: proof_only(all_costs) }
 }
 
 // The link behind station `front`, given the `costs` of the tail behind it.
@@ -91,8 +110,20 @@ fn Problem.crossing(self, front: Int, costs: [Cost]) -> Crossing {
   }
 }
 
+// What `station` alone costs at each elevation in `range`.
+fn own_costs(station: Station, range: Span) -> List<Cost> {
+  claim result.size == range.size()
+  claim every at, cost in result { cost == station_cost(station, range.least + at) }
+
+  List.filled_by(range.size(), at => Cost(station.cost_at(range.least + at)))
+}
+
 // What the tail from `station` costs from each of its elevations, if it crosses by `choices`.
 fn tail_costs(station: Station, crossing: Crossing, choices: [Centimetres]) -> List<Cost> {
+  proved require are_best_below(crossing.link.greatest + 1, crossing, choices)
+  proved require every cost in crossing.costs { cost <= 1 << 119 }
+  claim are_tail_costs(station, crossing, choices, result)
+
   List.filled_by(choices.size, at => {
     from = crossing.front.least + at
     Cost(crossing.cost(from, choices[at]) + station.cost_at(from))
@@ -100,7 +131,17 @@ fn tail_costs(station: Station, crossing: Crossing, choices: [Centimetres]) -> L
 }
 
 fn Problem.follow(self, tables: Tables) -> List<Centimetres> {
+  proved require are_solved(self, tables)
+  claim follows(self, tables, result)
+
   var plan: List<Centimetres> = [tables.start]
-  for front, choices in tables.choices { plan.push(choices[plan[front] - @ranges[front].least]) }
+  for front, choices in tables.choices {
+    invariant plan.size == front + 1, plan[0] == tables.start
+    invariant every i in 0..=front { @ranges[i].has(plan[i]) }
+    invariant every i in 0..front { @links[i].has(plan[i + 1] - plan[i]) }
+
+    plan.push(choices[plan[front] - @ranges[front].least])
+  }
+
   plan
 }

@@ -21,6 +21,7 @@ pub data Crossing { front: Span, link: Span, price: read Price, back: Span, cost
 // For each elevation in `front`, the lowest one behind of those that cost least.
 pub fn Crossing.best_choices(self) -> List<Centimetres> {
   claim are_best_below(@link.greatest + 1, self, result)
+  claim never panics
 
   var choices = List.filled_by(@front.size(), at => {
     Centimetres(max(@back.least, @front.least + at + @link.least))
@@ -56,6 +57,9 @@ fn Crossing.try_stretch(self, stretch: Stretch, edit choices: List<Centimetres>)
   keys = List.filled_by(@costs.size, at => i128(@costs[at]) + stretch.step_cost * at)
   var minimum = sliding.Minimum(keys)
   for at in 0..choices.size {
+    invariant minimum.start <= max(@front.least + at + stretch.rises.least - @back.least, 0)
+    invariant minimum.end <= max(@front.least + at + stretch.rises.greatest - @back.least, 0)
+
     from = @front.least + at
     reached = @back.overlap(from + stretch.rises.least, from + stretch.rises.greatest) else continue
     to = @back.least

@@ -49,7 +49,7 @@ spec fn grade_fault(values: [Field]) -> FaultKind? {
     else order_fault(values[1], values[2], 2)
 }
 
-spec fn wall_fault(values: [Field]) -> FaultKind? {
+pub spec fn wall_fault(values: [Field]) -> FaultKind? {
   if values.size > 15 { return :malformed }
   if values.size is not 2 | 6 | 9 | 12 | 15 { return :missing }
   number_fault(values[0], 3, 0, 50_000)
@@ -60,7 +60,7 @@ spec fn wall_fault(values: [Field]) -> FaultKind? {
 }
 
 // Here and below, `quote` is LENGTH and the bands, or is empty.
-spec fn price_fault(quote: [Field]) -> FaultKind? {
+pub spec fn price_fault(quote: [Field]) -> FaultKind? {
   if quote.size == 0 { return none }
   number_fault(quote[0], 2, 0, 100_000) else bands_fault(quote, band_count(quote))
 }
@@ -70,10 +70,20 @@ spec fn band_count(quote: [Field]) -> Int { quote.size / 3 }
 // The first fault in the first `count` bands.
 pub spec fn bands_fault(quote: [Field], count: Int) -> FaultKind? {
   if count <= 0 or 3 * count >= quote.size { return none }
-  bands_fault(quote, count - 1)
-    else number_fault(quote[3 * count - 2], 3, 0, 50_000)
-    else number_fault(quote[3 * count - 1], 2, 0, 1_000_000)
-    else number_fault(quote[3 * count], 2, 0, 100_000_000)
+  bands_fault(quote, count - 1) else band_fault(quote[3 * count - 2..3 * count + 1])
+}
+
+pub proof fn first_fault_stays(quote: [Field], count: Int, more: Int) {
+  require count <= more, 3 * more < quote.size
+  claim if bands_fault(quote, count) is some(kind) { bands_fault(quote, more) == kind }
+}
+
+pub spec fn band_fault(values: [Field]) -> FaultKind? {
+  require values.size == 3
+
+  number_fault(values[0], 3, 0, 50_000)
+    else number_fault(values[1], 2, 0, 1_000_000)
+    else number_fault(values[2], 2, 0, 100_000_000)
 }
 
 spec fn overs_fault(quote: [Field]) -> FaultKind? {
@@ -165,7 +175,7 @@ pub spec fn describes_price(quote: [Field], price: Price) -> Bool {
     and every i, band in price.bands { describes_band(quote[3 * i + 1..3 * i + 4], band) }
 }
 
-spec fn describes_band(values: [Field], band: Band) -> Bool {
+pub spec fn describes_band(values: [Field], band: Band) -> Bool {
   values is [over, rate, fee]
     and number_in(over, 3) == band.over
     and number_in(rate, 2) == band.rate

@@ -126,7 +126,9 @@ fn check_plan(site: Site, plan: [Centimetres]) -> u8 {
 }
 
 fn infeasible(site: Site) -> Failure {
+  proved require not can_be_built(site)
   claim result is :infeasible(name) and is_first_blocked(site, name)
+  claim never panics
 
   blocked = reach.first_blocked(site.windows(), site.links)
     else panic("an infeasible site has a blocked station")

@@ -168,6 +168,10 @@ fn read_grade(values: [Field]) -> Span {
 }
 
 fn read_wall(values: [Field]) -> (Span, Price) {
+  claim succeeds == (line_rules.wall_fault(values) is none)
+  claim if fails Fault(fault) { fault.kind == line_rules.wall_fault(values) }
+  claim if succeeds { line_rules.describes_wall(values, result.0, result.1) }
+
   check_count(values, if values.size is 2 | 6 | 9 | 12 { values.size } else { max_wall_values })
   least = read_height(values[0], "MIN")
   greatest = read_height(values[1], "MAX")
@@ -184,14 +188,33 @@ fn read_wall(values: [Field]) -> (Span, Price) {
 
 // `quote` is LENGTH and three values for each band, or is empty.
 fn read_price(quote: [Field]) -> Price {
+  require quote.size is 0 | 4 | 7 | 10 | 13
+  claim succeeds == (line_rules.price_fault(quote) is none)
+  claim if fails Fault(fault) { fault.kind == line_rules.price_fault(quote) }
+  claim if succeeds { line_rules.describes_price(quote, result) }
+
   if quote.is_empty() { return no_price }
   length = Length.of(read_number(quote[0], "LENGTH", 2)) else fail out_of_range("LENGTH")
   var bands = List<Band>()
-  for at in 0..quote.size / 3 { bands.push(read_band(quote[3 * at + 1..3 * at + 4])) }
+  for at in 0..quote.size / 3 {
+    invariant bands.size == at, line_rules.bands_fault(quote, at) is none
+    invariant every i, band in bands {
+      line_rules.describes_band(quote[3 * i + 1..3 * i + 4], band)
+    }
+
+    proof line_rules.first_fault_stays(quote, at + 1, quote.size / 3)
+    bands.push(read_band(quote[3 * at + 1..3 * at + 4]))
+  }
+
   Price { length, bands }
 }
 
 fn read_band(values: [Field]) -> Band {
+  require values.size == 3
+  claim succeeds == (line_rules.band_fault(values) is none)
+  claim if fails Fault(fault) { fault.kind == line_rules.band_fault(values) }
+  claim if succeeds { line_rules.describes_band(values, result) }
+
   over = read_height(values[0], "OVER")
   rate = Rate.of(read_number(values[1], "RATE", 2)) else fail out_of_range("RATE")
   fee = Fee.of(read_number(values[2], "FEE", 2)) else fail out_of_range("FEE")

@@ -26,18 +26,32 @@ pub fn Minimum.slide_to(edit self, start: Size, end: Size) -> Size {
   claim @start == start, @end == end, @keys == old @keys
 
   while @end < end { @grow() }
-  while @queue[0] < start { @queue.pop_front() }
-  @start = start
+  while @start < start { @shrink() }
   @queue[0]
 }
 
 fn Minimum.grow(edit self) {
   require @end < @keys.size
+  claim @start == old @start, @end == old @end + 1, @keys == old @keys
 
   key = @keys[@end]
-  while @queue.last() is some(last) and @keys[last] > key { @queue.pop_back() }
+  while @queue.last() is some(last) and @keys[last] > key {
+    invariant is_queue_of(@keys, @start, @end, @queue)
+    invariant every i in after_first(@queue.size, @start, @queue)..@end { @keys[i] > key }
+
+    @queue.pop_back()
+  }
+
   @queue.push_back(@end)
   @end += 1
+}
+
+fn Minimum.shrink(edit self) {
+  require @start < @end
+  claim @start == old @start + 1, @end == old @end, @keys == old @keys
+
+  if @queue[0] == @start { @queue.pop_front() }
+  @start += 1
 }
 
 pub spec fn is_first_least(keys: [i128], start: Int, end: Int, at: Int) -> Bool {
@@ -48,9 +62,12 @@ pub spec fn is_first_least(keys: [i128], start: Int, end: Int, at: Int) -> Bool 
 
 // Whether each position in `queue` has the first least key of those after the one before it.
 spec fn is_queue_of(keys: [i128], start: Int, end: Int, queue: Deque<Size>) -> Bool {
-  every k in 0..queue.size {
-    is_first_least(keys, after_first(k, start, queue), end, queue[k])
-  }
+  (every k in 0..queue.size {
+    every j in 0..k { queue[j] < queue[k] }
+  })
+    and every k in 0..queue.size {
+      is_first_least(keys, after_first(k, start, queue), end, queue[k])
+    }
 }
 
 // The part of the window that's behind the first `count` of the queue starts here.

@@ -36,11 +36,20 @@ pub fn Price.first_stretch(self, rises: Span) -> Stretch {
   claim is_even(self, result)
 
   var greatest = rises.greatest
-  for band in @bands {
+  for at, band in @bands {
+    invariant rises.least <= greatest <= rises.greatest
+    invariant are_decided(@bands[..at], rises.least, greatest)
+
     if band.over >= 10 * rises.least { greatest = min(greatest, band.over / 10) }
   }
 
   step_cost = if @band_at(rises.least) is some(band) { band.rate * @length } else { 0 }
+  prove every rise in rises.least..=greatest {
+    wall_cost(self, rise) == wall_cost(self, rises.least) + step_cost * (rise - rises.least)
+  } by {
+    one_band_is_even(@bands, @length, rises.least, rise)
+  }
+
   Stretch { rises: Span { ..rises, greatest }, step_cost }
 }
 
@@ -61,4 +70,21 @@ spec fn cost_by(bands: [Band], length: Int, rise: Int) -> Int {
   if 10 * rise <= band.over { return cost_by(bands[..bands.size - 1], length, rise) }
   face = length * rise  // ten-thousandths of a square metre
   band.fee * 10_000 + band.rate * face
+}
+
+// Whether the rises from `least` to `greatest` are all over the same bands.
+spec fn are_decided(bands: [Band], least: Int, greatest: Int) -> Bool {
+  every band in bands { band.over < 10 * least or 10 * greatest <= band.over }
+}
+
+proof fn one_band_is_even(bands: [Band], length: Int, least: Int, rise: Int) {
+  require least <= rise, are_decided(bands, least, rise)
+
+  spec rate = bands.last_where(band => band.over < 10 * least)?.rate else 0
+  claim cost_by(bands, length, rise)
+    == cost_by(bands, length, least) + rate * length * (rise - least)
+
+  if bands.size > 0 {
+    one_band_is_even(bands[..bands.size - 1], length, least, rise)
+  }
 }
