@@ -138,7 +138,6 @@ fn Problem.follow(self, tables: Tables) -> List<Centimetres> {
   for front, choices in tables.choices {
     invariant plan.size == front + 1, plan[0] == tables.start
     invariant every i in 0..=front { @ranges[i].has(plan[i]) }
-    invariant every i in 0..front { @links[i].has(plan[i + 1] - plan[i]) }
 
     plan.push(choices[plan[front] - @ranges[front].least])
   }

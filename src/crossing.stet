@@ -29,6 +29,7 @@ pub fn Crossing.best_choices(self) -> List<Centimetres> {
 
   var untried = @link.least
   while untried <= @link.greatest {
+    // Every rise below `untried` has been weighed, from every elevation.
     invariant @link.least <= untried, are_best_below(untried, self, choices)
 
     stretch = @price.first_stretch(Span { ..@link, least: untried })

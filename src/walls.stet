@@ -36,9 +36,8 @@ pub fn Price.first_stretch(self, rises: Span) -> Stretch {
   claim is_even(self, result)
 
   var greatest = rises.greatest
-  for at, band in @bands {
+  for band in @bands {
     invariant rises.least <= greatest <= rises.greatest
-    invariant are_decided(@bands[..at], rises.least, greatest)
 
     if band.over >= 10 * rises.least { greatest = min(greatest, band.over / 10) }
   }

@@ -156,6 +156,7 @@ proof fn nothing_beats_following(problem: Problem, tables: Tables, chosen: [Int]
   require is_feasible(problem.ranges, problem.links, other)
   claim not beats(problem.stations, problem.prices, other, chosen)
 
+  // The chosen plan starts where the table is least, and wastes nothing.
   cost_is_table_and_waste(problem, tables, chosen)
   cost_is_table_and_waste(problem, tables, other)
   waste_adds_up(problem, tables, chosen, 0, chosen.size - 1)
