@@ -2,7 +2,7 @@
 //
 // A station's tail is that station and everything behind it. Working from the back, we find what
 // each tail costs at least from each elevation in its range, and where the next station then goes.
-// Walls make that cost rise and fall anywhere, so no elevation can be skipped.
+// Walls can make that cost jump or fall anywhere, so no elevation can be skipped.
 part proofs/chooser
 
 import ./bill { plan_cost }
