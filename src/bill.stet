@@ -1,22 +1,35 @@
-// Adds up a plan's earthwork and its walls (R6, R13).
+// Adds up a plan's earthwork, its walls and the wall crew's setup fee (R6, R13, R14).
 import ./chain { Centimetres }
 import ./earthwork { Station, plan_cut, plan_earthwork, plan_fill }
+import ./units { Fee }
 import ./walls { Price, wall_cost }
 
 // Volumes are in ten-thousandths of a cubic metre, and costs are in millionths. `cost` includes
-// `walls`. A plan that's far outside its windows can cost more than 64 bits hold.
-pub data Totals { cut: i128, fill: i128, walls: i128, cost: i128 }
+// `walls` and `setup`. A plan that's far outside its windows can cost more than 64 bits hold.
+pub data Totals { cut: i128, fill: i128, walls: i128, setup: i128, cost: i128 }
 
-pub fn totals(stations: [Station], prices: [Price], plan: [Centimetres]) -> Totals {
+pub fn totals(
+  stations: [Station],
+  prices: [Price],
+  setup_fee: Fee?,
+  plan: [Centimetres],
+) -> Totals {
   require plan.size == stations.size, stations.size == prices.size + 1
   claim result.cut == plan_cut(stations, plan)
   claim result.fill == plan_fill(stations, plan)
   claim result.walls == plan_walls(prices, plan)
-  claim result.cost == plan_cost(stations, prices, plan)
+  claim result.setup == plan_setup(prices, setup_fee, plan)
+  claim result.cost == plan_cost(stations, prices, setup_fee, plan)
   claim result.cut >= 0, result.fill >= 0, result.cost >= result.walls >= 0
+
+  // Nobody pays the fee twice, and no bill that charges for a wall leaves it out.
+  spec surcharge = result.cost - plan_earthwork(stations, plan) - result.walls
+  spec one_fee = 10_000 * (setup_fee else 0)
+  claim surcharge == 0 or surcharge == one_fee
+  claim if result.walls > 0 { surcharge == one_fee }
   claim never panics
 
-  var sums = Totals { cut: 0, fill: 0, walls: 0, cost: 0 }
+  var sums = Totals { cut: 0, fill: 0, walls: 0, setup: 0, cost: 0 }
   for at, station in stations {
     volume = station.area * station.move_to(plan[at])
     if volume < 0 { sums.cut -= volume } else { sums.fill += volume }
@@ -24,8 +37,20 @@ pub fn totals(stations: [Station], prices: [Price], plan: [Centimetres]) -> Tota
   }
 
   for front, price in prices { sums.walls += price.cost_at(plan[front + 1] - plan[front]) }
-  sums.cost += sums.walls
+  if setup_fee is some(fee) and needs_crew(prices, plan) { sums.setup = 10_000 * fee }
+  sums.cost += sums.walls + sums.setup
   sums
+}
+
+fn needs_crew(prices: [Price], plan: [Centimetres]) -> Bool {
+  require plan.size == prices.size + 1
+  claim result == is_setup_due(prices, plan)
+
+  for front, price in prices {
+    if price.is_given() and plan[front + 1] > plan[front] { return true }
+  }
+
+  false
 }
 
 pub spec fn plan_walls(prices: [Price], plan: [Int]) -> Int {
@@ -34,8 +59,22 @@ pub spec fn plan_walls(prices: [Price], plan: [Int]) -> Int {
   range_list(0, prices.size).sum(i => wall_cost(prices[i], plan[i + 1] - plan[i]))
 }
 
-pub spec fn plan_cost(stations: [Station], prices: [Price], plan: [Int]) -> Int {
+// R14
+pub spec fn is_setup_due(prices: [Price], plan: [Int]) -> Bool {
+  require plan.size == prices.size + 1
+
+  any i in 0..prices.size { prices[i].bands.size > 0 and plan[i + 1] - plan[i] > 0 }
+}
+
+pub spec fn plan_setup(prices: [Price], setup_fee: Fee?, plan: [Int]) -> Int {
+  require plan.size == prices.size + 1
+
+  fee = setup_fee else return 0
+  if is_setup_due(prices, plan) { fee * 10_000 } else { 0 }
+}
+
+pub spec fn plan_cost(stations: [Station], prices: [Price], setup_fee: Fee?, plan: [Int]) -> Int {
   require plan.size == stations.size, stations.size == prices.size + 1
 
-  plan_earthwork(stations, plan) + plan_walls(prices, plan)
+  plan_earthwork(stations, plan) + plan_walls(prices, plan) + plan_setup(prices, setup_fee, plan)
 }

@@ -54,7 +54,7 @@ pub spec fn windows_of(stations: [Station]) -> [Span] { stations.map(station => 
 pub spec fn beats(stations: [Station], prices: [Price], plan: [Int], other: [Int]) -> Bool {
   require plan.size == stations.size, other.size == stations.size, stations.size == prices.size + 1
 
-  saving = plan_cost(stations, prices, other) - plan_cost(stations, prices, plan)
+  saving = plan_cost(stations, prices, none, other) - plan_cost(stations, prices, none, plan)
   saving > 0 or (saving == 0 and any at in 0..plan.size { is_first_lower_at(at, plan, other) })
 }
 

@@ -1,5 +1,5 @@
 // What each command has to print, as the spec's Output section gives it. Only claims use this.
-import ./bill { plan_cost, plan_walls }
+import ./bill { plan_cost, plan_setup, plan_walls }
 import ./breaches { Breach }
 import ./chain { Span }
 import ./earthwork { plan_cut, plan_fill }
@@ -77,16 +77,18 @@ pub spec fn totals_text(site: Site, plan: [Int]) -> [u8] {
     plan_cut(site.stations, plan),
     plan_fill(site.stations, plan),
     plan_walls(site.prices, plan),
-    plan_cost(site.stations, site.prices, plan),
+    plan_setup(site.prices, site.setup_fee, plan),
+    plan_cost(site.stations, site.prices, site.setup_fee, plan),
   )
 }
 
-pub spec fn sums_text(site: Site, cut: Int, fill: Int, walls: Int, cost: Int) -> [u8] {
+pub spec fn sums_text(site: Site, cut: Int, fill: Int, walls: Int, setup: Int, cost: Int) -> [u8] {
   is_priced = any price in site.prices { price.bands.size > 0 }
   line("cut", numeral(cut, 4))
     + line("fill", numeral(fill, 4))
     + line("net", numeral(fill - cut, 4))
     + (if is_priced { line("walls", numeral(walls, 6)) } else { [] })
+    + (if site.setup_fee is none { [] } else { line("setup", numeral(setup, 6)) })
     + line("cost", numeral(cost, 6))
 }
 

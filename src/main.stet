@@ -97,8 +97,8 @@ fn check_plan(site: Site, plan: [Centimetres]) -> u8 {
       is_best(site, best)
         and io.printed()
           == layout.totals_text(site, plan) + layout.excess_text(
-            plan_cost(site.stations, site.prices, plan)
-              - plan_cost(site.stations, site.prices, best)
+            plan_cost(site.stations, site.prices, site.setup_fee, plan)
+              - plan_cost(site.stations, site.prices, site.setup_fee, best)
           )
     }
   }
@@ -113,7 +113,7 @@ fn check_plan(site: Site, plan: [Centimetres]) -> u8 {
   claim never panics
 
   found = breaches.list(site.windows(), site.links, plan)
-  totals = bill.totals(site.stations, site.prices, plan)
+  totals = bill.totals(site.stations, site.prices, site.setup_fee, plan)
   if not found.is_empty() {
     print(report.failed_check(site, found, totals))
     return 1
@@ -121,7 +121,13 @@ fn check_plan(site: Site, plan: [Centimetres]) -> u8 {
 
   best = chooser.choose(site.stations, site.links, site.prices)
     else panic("a plan with no breach is feasible")
-  print(report.passed_check(site, totals, bill.totals(site.stations, site.prices, best).cost))
+  print(
+    report.passed_check(
+      site,
+      totals,
+      bill.totals(site.stations, site.prices, site.setup_fee, best).cost,
+    )
+  )
   0
 }
 

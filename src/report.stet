@@ -22,7 +22,7 @@ pub fn solution(site: Site, plan: [Centimetres]) -> Text {
     text.add("station {site.names[at]} {fixed(elevation, 2)} {fixed(move, 3)}\n")
   }
 
-  text + total_lines(site, bill.totals(site.stations, site.prices, plan))
+  text + total_lines(site, bill.totals(site.stations, site.prices, site.setup_fee, plan))
 }
 
 // The line of the link in front of station `at`.
@@ -52,7 +52,7 @@ pub fn ranges(site: Site, spans: [Span]) -> Text {
 
 pub fn passed_check(site: Site, totals: Totals, least_cost: i128) -> Text {
   claim result.bytes
-    == layout.sums_text(site, totals.cut, totals.fill, totals.walls, totals.cost)
+    == layout.sums_text(site, totals.cut, totals.fill, totals.walls, totals.setup, totals.cost)
       + layout.excess_text(totals.cost - least_cost)
 
   total_lines(site, totals) + "excess {fixed(totals.cost - least_cost, 6)}\n"
@@ -61,7 +61,7 @@ pub fn passed_check(site: Site, totals: Totals, least_cost: i128) -> Text {
 pub fn failed_check(site: Site, found: [Breach], totals: Totals) -> Text {
   claim result.bytes
     == layout.breaches_text(site, found)
-      + layout.sums_text(site, totals.cut, totals.fill, totals.walls, totals.cost)
+      + layout.sums_text(site, totals.cut, totals.fill, totals.walls, totals.setup, totals.cost)
 
   var text = ""
   for at, breach in found {
@@ -78,12 +78,14 @@ pub fn failed_check(site: Site, found: [Breach], totals: Totals) -> Text {
 }
 
 fn total_lines(site: Site, totals: Totals) -> Text {
-  claim result.bytes == layout.sums_text(site, totals.cut, totals.fill, totals.walls, totals.cost)
+  claim result.bytes
+    == layout.sums_text(site, totals.cut, totals.fill, totals.walls, totals.setup, totals.cost)
 
   "cut {fixed(totals.cut, 4)}\n"
     + "fill {fixed(totals.fill, 4)}\n"
     + "net {fixed(totals.fill - totals.cut, 4)}\n"
     + (if site.has_prices() { "walls {fixed(totals.walls, 6)}\n" } else { "" })
+    + (if site.setup_fee is not none { "setup {fixed(totals.setup, 6)}\n" } else { "" })
     + "cost {fixed(totals.cost, 6)}\n"
 }
 

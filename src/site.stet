@@ -20,6 +20,7 @@ pub data Site {
   link_kinds: List<LinkKind>,
   links: List<Span>,
   prices: List<Price>,
+  setup_fee: Fee?,
 }
   where names.size == stations.size
     and link_kinds.size == links.size
@@ -36,6 +37,7 @@ pub type SiteReader {
   link_kinds: List<LinkKind> = [],
   links: List<Span> = [],
   prices: List<Price> = [],
+  setup_fee: Fee? = none,
 }
   claim @names.size == @stations.size, @link_kinds.size == @links.size, @prices.size == @links.size
   claim @links.size <= @stations.size <= @links.size + 1
@@ -102,6 +104,7 @@ pub fn SiteReader.finish(take self) -> Site {
       link_kinds: @link_kinds,
       links: @links,
       prices: @prices,
+      setup_fee: @setup_fee,
     }
   }
 
@@ -113,6 +116,7 @@ pub fn SiteReader.finish(take self) -> Site {
     link_kinds: @link_kinds,
     links: @links,
     prices: @prices,
+    setup_fee: @setup_fee,
   }
 }
 

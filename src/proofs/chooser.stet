@@ -129,7 +129,7 @@ proof fn waste_adds_up(problem: Problem, tables: Tables, plan: [Int], first: Int
 
 proof fn cost_is_table_and_waste(problem: Problem, tables: Tables, plan: [Int]) {
   require are_solved(problem, tables), is_feasible(problem.ranges, problem.links, plan)
-  claim plan_cost(problem.stations, problem.prices, plan)
+  claim plan_cost(problem.stations, problem.prices, none, plan)
     == tables.costs[0][plan[0] - problem.ranges[0].least] + waste(problem, tables, plan, 0)
   claim waste(problem, tables, plan, plan.size - 1) == 0
 }
