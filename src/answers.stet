@@ -17,7 +17,9 @@ pub spec fn can_be_built(site: Site) -> Bool {
 // R7
 pub spec fn is_best(site: Site, plan: [Int]) -> Bool {
   meets_limits(site, plan) and every other: List<Int> {
-    if meets_limits(site, other) { not beats(site.stations, site.prices, other, plan) }
+    if meets_limits(site, other) {
+      not beats(site.stations, site.prices, site.setup_fee, other, plan)
+    }
   }
 }
 

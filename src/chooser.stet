@@ -3,6 +3,8 @@
 // A station's tail is that station and everything behind it. Working from the back, we find what
 // each tail costs at least from each elevation in its range, and where the next station then goes.
 // Walls can make that cost jump or fall anywhere, so no elevation can be skipped.
+//
+// The setup fee belongs to no one link, so the tables leave it out, and `choose` weighs it after.
 part proofs/chooser
 
 import ./bill { plan_cost }
@@ -11,9 +13,15 @@ import ./crossing { Cost, Crossing, are_best_below, cost_across }
 import ./earthwork { Station, station_cost }
 import ./reach { ends_are_feasible }
 import ./sliding
+import ./units { Fee }
 import ./walls { Price, wall_cost }
 
-pub fn choose(stations: [Station], links: [Span], prices: [Price]) -> List<Centimetres>? {
+pub fn choose(
+  stations: [Station],
+  links: [Span],
+  prices: [Price],
+  setup_fee: Fee?,
+) -> List<Centimetres>? {
   require stations.size == links.size + 1, prices.size == links.size
 
   // P1
@@ -25,11 +33,39 @@ pub fn choose(stations: [Station], links: [Span], prices: [Price]) -> List<Centi
   claim if result is some(chosen) {
     every other: List<Int> {
       if is_feasible(windows_of(stations), links, other) {
-        not beats(stations, prices, other, chosen)
+        not beats(stations, prices, setup_fee, other, chosen)
       }
     }
   }
 
+  claim never panics
+  claim terminates
+
+  best = try choose_without_setup(stations, links, prices)
+  best_totals = bill.totals(stations, prices, setup_fee, best)
+  if best_totals.setup == 0 { return best }
+
+  // Every plan that needs the crew pays the same fee, so only one that doesn't can do better.
+  crewless = choose_without_setup(stations, crewless_links(links, prices), prices) else return best
+  crewless_cost = bill.totals(stations, prices, setup_fee, crewless).cost
+  if (crewless_cost, crewless) < (best_totals.cost, best) { crewless } else { best }
+}
+
+// The rises that each link allows, if no priced wall may have any height.
+fn crewless_links(links: [Span], prices: [Price]) -> List<Span> {
+  require prices.size == links.size
+
+  List.filled_by(links.size, at => {
+    link = links[at]
+    if prices[at].is_given() { Span { ..link, greatest: min(link.greatest, 0) } } else { link }
+  })
+}
+
+fn choose_without_setup(stations: [Station], links: [Span], prices: [Price]) -> List<Centimetres>? {
+  require stations.size == links.size + 1, prices.size == links.size
+  claim (result is not none)
+    == any plan: List<Int> { is_feasible(windows_of(stations), links, plan) }
+  claim if result is some(chosen) { is_unbeaten(stations, links, prices, none, chosen) }
   claim never panics
   claim terminates
 
@@ -39,7 +75,7 @@ pub fn choose(stations: [Station], links: [Span], prices: [Price]) -> List<Centi
   chosen = problem.follow(tables)
   prove every other: List<Int> {
     if is_feasible(windows_of(stations), links, other) {
-      not beats(stations, prices, other, chosen)
+      not beats(stations, prices, none, other, chosen)
     }
   } by {
     nothing_beats_following(problem, tables, chosen, other)
@@ -48,13 +84,37 @@ pub fn choose(stations: [Station], links: [Span], prices: [Price]) -> List<Centi
   chosen
 }
 
+// Whether `plan` is feasible, and no feasible plan beats it.
+spec fn is_unbeaten(
+  stations: [Station],
+  links: [Span],
+  prices: [Price],
+  setup_fee: Fee?,
+  plan: [Int],
+) -> Bool {
+  require stations.size == prices.size + 1
+
+  is_feasible(windows_of(stations), links, plan) and every other: List<Int> {
+    if is_feasible(windows_of(stations), links, other) {
+      not beats(stations, prices, setup_fee, other, plan)
+    }
+  }
+}
+
 pub spec fn windows_of(stations: [Station]) -> [Span] { stations.map(station => station.window) }
 
 // Whether `plan` costs less than `other`, or costs the same and is lower where they first differ.
-pub spec fn beats(stations: [Station], prices: [Price], plan: [Int], other: [Int]) -> Bool {
+pub spec fn beats(
+  stations: [Station],
+  prices: [Price],
+  setup_fee: Fee?,
+  plan: [Int],
+  other: [Int],
+) -> Bool {
   require plan.size == stations.size, other.size == stations.size, stations.size == prices.size + 1
 
-  saving = plan_cost(stations, prices, none, other) - plan_cost(stations, prices, none, plan)
+  saving =
+    plan_cost(stations, prices, setup_fee, other) - plan_cost(stations, prices, setup_fee, plan)
   saving > 0 or (saving == 0 and any at in 0..plan.size { is_first_lower_at(at, plan, other) })
 }
 

@@ -7,22 +7,51 @@ fn station(ground: Level, area: Area) -> Station {
 
 test "the smaller station is the one that moves" {
   link = Span { least: 5, greatest: 6 }
-  expect choose([station(0, 1), station(0, 2)], [link], [no_price]) == [-5, 0]
-  expect choose([station(0, 2), station(0, 1)], [link], [no_price]) == [0, 5]
+  expect choose([station(0, 1), station(0, 2)], [link], [no_price], none) == [-5, 0]
+  expect choose([station(0, 2), station(0, 1)], [link], [no_price], none) == [0, 5]
 }
 
 test "ties go to the lowest plan" {
-  expect choose([station(5, 1)], [], []) == [0]
-  expect choose([station(0, 0)], [], []) == [-99]
-  expect choose([station(0, 1), station(0, 1)], [Span { least: 10, greatest: 10 }], [no_price])
-    == [-10, 0]
+  expect choose([station(5, 1)], [], [], none) == [0]
+  expect choose([station(0, 0)], [], [], none) == [-99]
+  expect choose(
+    [station(0, 1), station(0, 1)],
+    [Span { least: 10, greatest: 10 }],
+    [no_price],
+    none,
+  ) == [-10, 0]
 }
 
 test "earth is moved to avoid a fee, but only if that costs less" {
   stations = [station(0, 1000), station(500, 1001)]
   (fee, plan) = each((9, [0, 50]), (10, [0, 50]), (11, [10, 50]))
   price = Price { length: 0, bands: [Band { over: 400, rate: 0, fee }] }
-  expect choose(stations, [Span { least: 0, greatest: 99 }], [price]) == copy plan[..]
+  expect choose(stations, [Span { least: 0, greatest: 99 }], [price], none) == copy plan[..]
+}
+
+const free_wall = Price { length: 0, bands: [Band { over: 0, rate: 0, fee: 0 }] }
+const optional_wall = Span { least: 0, greatest: 99 }
+
+test "the walls all go if that costs less than the setup fee, and otherwise all stay" {
+  stations = [station(0, 1000), station(100, 100), station(200, 100)]
+  (fee, plan) = each((0, [0, 10, 20]), (2, [0, 10, 20]), (4, [0, 0, 0]))
+  expect choose(stations, [optional_wall; 2], [free_wall, free_wall], Fee(fee)) == copy plan[..]
+}
+
+test "if saving the setup fee costs just as much, the lower plan wins, with a wall or without" {
+  expect choose([station(0, 200), station(100, 100)], [optional_wall], [free_wall], 1) == [0, 0]
+  expect choose([station(0, 100), station(100, 200)], [optional_wall], [free_wall], 1) == [0, 10]
+}
+
+test "an unpriced wall can take up the height, to save the setup fee" {
+  stations = [station(0, 9), station(100, 1), station(200, 9)]
+  expect choose(stations, [optional_wall; 2], [free_wall, no_price], 1) == [0, 0, 20]
+}
+
+test "if one priced wall has to be built, the setup fee moves nothing" {
+  stations = [station(0, 1), station(100, 1), station(200, 1)]
+  links = [optional_wall, Span { least: 1, greatest: 99 }]
+  expect choose(stations, links, [free_wall, free_wall], 100_000_000) == [0, 10, 20]
 }
 
 // A station and the link behind it, small enough that every plan can be tried.
@@ -48,6 +77,7 @@ fn all_plans(
   stations: [Station],
   links: [Span],
   prices: [Price],
+  setup_fee: Fee?,
 ) -> List<(List<Centimetres>, Int)> {
   var plans: List<(List<Centimetres>, Int)> = [([], 0)]
   for at, next in stations {
@@ -70,12 +100,19 @@ fn all_plans(
     plans = longer
   }
 
+  for edit (plan, cost) in plans {
+    has_wall =
+      List.filled_by(plan.size - 1, at => prices[at].is_given() and plan[at] < plan[at + 1])
+    if has_wall.has(true) { cost += 10_000 * (setup_fee else 0) }
+  }
+
   plans
 }
 
 test "the choice is the first of the cheapest, when every plan is tried" (
   pieces: [Piece; 5],
   quotes: [Quote; 4],
+  fee: Small,
 ) {
   stations = pieces.map(piece => Station {
     ground: piece.ground,
@@ -88,9 +125,11 @@ test "the choice is the first of the cheapest, when every plan is tried" (
   links = pieces.map(piece => piece.link.span())
   for prices in [List.filled(4, no_price), quotes.map(quote => quote.price())] {
     for count in 1..=pieces.size {
-      plans = all_plans(stations[..count], links, prices)
-      expect choose(stations[..count], links[..count - 1], prices[..count - 1])
-        == plans.min_by(plan => plan.1).map(plan => copy plan.0)
+      for setup_fee in [none, Fee.of(fee)] {
+        plans = all_plans(stations[..count], links, prices, setup_fee)
+        expect choose(stations[..count], links[..count - 1], prices[..count - 1], setup_fee)
+          == plans.min_by(plan => plan.1).map(plan => copy plan.0)
+      }
     }
   }
 }

@@ -59,7 +59,8 @@ fn solve(site: Site) {
 
   claim never panics
 
-  plan = chooser.choose(site.stations, site.links, site.prices) else fail infeasible(site)
+  plan = chooser.choose(site.stations, site.links, site.prices, site.setup_fee)
+    else fail infeasible(site)
   print(report.solution(site, plan))
 }
 
@@ -119,7 +120,7 @@ fn check_plan(site: Site, plan: [Centimetres]) -> u8 {
     return 1
   }
 
-  best = chooser.choose(site.stations, site.links, site.prices)
+  best = chooser.choose(site.stations, site.links, site.prices, site.setup_fee)
     else panic("a plan with no breach is feasible")
   print(
     report.passed_check(

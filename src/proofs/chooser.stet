@@ -154,7 +154,7 @@ proof fn going_lower_wastes(
 proof fn nothing_beats_following(problem: Problem, tables: Tables, chosen: [Int], other: [Int]) {
   require are_solved(problem, tables), follows(problem, tables, chosen)
   require is_feasible(problem.ranges, problem.links, other)
-  claim not beats(problem.stations, problem.prices, other, chosen)
+  claim not beats(problem.stations, problem.prices, none, other, chosen)
 
   // The chosen plan starts where the table is least, and wastes nothing.
   cost_is_table_and_waste(problem, tables, chosen)
