@@ -7,10 +7,12 @@ import ./lines { Field }
 import ./numerals { number_in }
 import ./walls { Band, Price }
 
-// The first fault of a site's line, after `link_count` links and the stations in `names`.
+// The first fault of a site's line, after the stations in `names`, `link_count` links and any
+// `setup_fee`.
 pub spec fn site_line_fault(
   names: [Text],
   link_count: Int,
+  setup_fee: Int?,
   keyword: [u8],
   values: [Field],
 ) -> FaultKind? {
@@ -18,7 +20,14 @@ pub spec fn site_line_fault(
   if keyword == "station" and not follows_station { return station_fault(names, values) }
   if keyword == "grade" and follows_station { return grade_fault(values) }
   if keyword == "wall" and follows_station { return wall_fault(values) }
+  if keyword == "setup" and names.size == 0 and setup_fee is none { return setup_fault(values) }
   :malformed
+}
+
+spec fn setup_fault(values: [Field]) -> FaultKind? {
+  if values.size == 0 { return :missing }
+  if values.size > 1 { return :malformed }
+  number_fault(values[0], 2, 0, 100_000_000)
 }
 
 spec fn station_fault(names: [Text], values: [Field]) -> FaultKind? {
@@ -111,6 +120,7 @@ pub spec fn plan_line_fault(
       or keyword == "fill"
       or keyword == "net"
       or keyword == "walls"
+      or keyword == "setup"
       or keyword == "cost" {
     return none
   }
@@ -136,6 +146,10 @@ spec fn order_fault(first: [u8], second: [u8], places: Int) -> FaultKind? {
 
 spec fn fault_if(is_wrong: Bool, kind: FaultKind) -> FaultKind? {
   if is_wrong { kind } else { none }
+}
+
+pub spec fn describes_setup(values: [Field], fee: Int) -> Bool {
+  values is [field] and number_in(field, 2) == fee
 }
 
 // Whether `station` is the one that a line's values describe.

@@ -182,6 +182,74 @@ test "a wall's 16th value is seen, however many follow" with scenarios {
   })
 }
 
+const setup_site = "# two walls, one fee\nsetup 850\nstation a 10 0 20 25 0 0\n"
+  + "wall 0.5 1 2 0 30 0\nstation b 10 0.8 20 25\nwall 0.5 1 2 0 30 5\n"
+  + "station c 10 1.5 20 25 1.5 1.5\n"
+
+test "solve charges the setup fee once, and only for a priced wall" with scenarios {
+  with_tool(() => {
+    expect run_on("solve", setup_site) == printed(
+      "station a 0.00 0.000\nwall 0.80 48.000000\nstation b 0.80 0.000\nwall 0.70 47.000000\n"
+        + "station c 1.50 0.000\ncut 0.0000\nfill 0.0000\nnet 0.0000\nwalls 95.000000\n"
+        + "setup 850.000000\ncost 945.000000\n"
+    )
+    expect run_on("solve", "setup 850\n{wall_site}") == printed(
+      "station a 1.00 1.000\nwall 1.00\nstation b 2.00 0.000\n"
+        + "cut 0.0000\nfill 10.0000\nnet 10.0000\nsetup 0.000000\ncost 10.000000\n"
+    )
+    low_wall = "setup 99.95\nstation a 1 0 1 1\nwall 0.1 1 4 0.5 300 0\nstation b 1 0.3 1 1\n"
+    expect run_on("solve", low_wall) == printed(
+      "station a 0.00 0.000\nwall 0.30 0.000000\nstation b 0.30 0.000\ncut 0.0000\n"
+        + "fill 0.0000\nnet 0.0000\nwalls 0.000000\nsetup 99.950000\ncost 99.950000\n"
+    )
+  })
+}
+
+test "check works out the setup fee itself, with breaches or without" with scenarios {
+  with_tool(() => {
+    expect run_check(setup_site, "station a 0\nstation b 0.9\nstation c 1.5\nsetup 1.000000\n")
+      == printed(
+        "cut 0.0000\nfill 1.0000\nnet 1.0000\nwalls 95.000000\nsetup 850.000000\n"
+          + "cost 970.000000\nexcess 25.000000\n"
+      )
+    expect run_check(setup_site, "station a 0\nstation b 1.5\nstation c 1.5\n") == breached(
+      "above a b\nbelow b c\ncut 0.0000\nfill 7.0000\nnet 7.0000\nwalls 90.000000\n"
+        + "setup 850.000000\ncost 1115.000000\n"
+    )
+    expect run_check(setup_site, "station a 0\nstation b 0\nstation c -0.1\n") == breached(
+      "below a b\nbelow b c\nlow c\ncut 24.0000\nfill 0.0000\nnet -24.0000\nwalls 0.000000\n"
+        + "setup 0.000000\ncost 480.000000\n"
+    )
+  })
+}
+
+test "solve leaves a wall out to save the setup fee, and check measures by that" with scenarios {
+  site = "station a 1 0 1 1\nwall 0 1 4 0.5 300 0\nstation b 1 0.3 1 1\n"
+  with_tool(() => {
+    expect run_on("solve", "setup 0.29\n{site}") == printed(
+      "station a 0.00 0.000\nwall 0.30 0.000000\nstation b 0.30 0.000\ncut 0.0000\n"
+        + "fill 0.0000\nnet 0.0000\nwalls 0.000000\nsetup 0.290000\ncost 0.290000\n"
+    )
+    expect run_on("solve", "setup 850\n{site}") == printed(
+      "station a 0.00 0.000\nwall 0.00 0.000000\nstation b 0.00 -0.300\ncut 0.3000\n"
+        + "fill 0.0000\nnet -0.3000\nwalls 0.000000\nsetup 0.000000\ncost 0.300000\n"
+    )
+    expect run_check("setup 850\n{site}", "station a 0\nstation b 0.3\n") == printed(
+      "cut 0.0000\nfill 0.0000\nnet 0.0000\nwalls 0.000000\nsetup 850.000000\n"
+        + "cost 850.000000\nexcess 849.700000\n"
+    )
+  })
+}
+
+test "a setup line that's late or out of range is refused at its line" with scenarios {
+  with_tool(() => {
+    expect run_on("solve", "station a 1 0 1 1\nsetup 850\nwall 0.5 1\nstation b 1 1 1 1\n")
+      == refused(4, "malformed: s.txt: line 2: setup must come before the first station")
+    expect run_on("ranges", "\nsetup 1000000.01\nstation a 1 0 1 1\n")
+      == refused(4, "limit: s.txt: line 2: FEE is out of range")
+  })
+}
+
 test "checking against an infeasible site lists breaches" with scenarios {
   with_tool(() => {
     site = "station a 1 0 1 1 60 -\nwall 0 1\nstation b 0 0 1 1\n"
@@ -211,6 +279,7 @@ test "a plan's lines are checked in the order of R12" with scenarios {
     ("station A 10000", "unknown: p.txt: line 1: the site has no station A"),
     ("station a -1000 é\nstation a 1", "malformed: p.txt: line 2: station a is repeated"),
     ("walls é", "missing: p.txt: station a has no elevation"),
+    ("setup\nsetup é 1", "missing: p.txt: station a has no elevation"),
     ("wall é", "missing: p.txt: station a has no elevation"),
   )
   with_tool(() => { expect run_check(wall_site, plan) == refused(4, message) })
@@ -239,7 +308,7 @@ test "a bad site is reported with its file, and its line if it has one" with sce
 test "a byte-order mark is part of the first field" with scenarios {
   with_tool(() => {
     expect run_on("solve", "\u{feff}station a 1 0 1 1\n")
-      == refused(4, "malformed: s.txt: line 1: expected station, grade or wall")
+      == refused(4, "malformed: s.txt: line 1: expected setup, station, grade or wall")
   })
 }
 

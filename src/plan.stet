@@ -8,7 +8,9 @@ import ./numerals { number_in }
 type Elevation = Int where -100_000 <= it <= 1_000_000  // centimetres
 
 // The other lines that `solve` prints.
-const ignored_keywords: List<Text> = ["grade", "wall", "cut", "fill", "net", "walls", "cost"]
+const ignored_keywords: List<Text> = [
+  "grade", "wall", "cut", "fill", "net", "walls", "setup", "cost",
+]
 
 pub type PlanReader { names: [Text], elevations: List<Centimetres?> }
   claim @elevations.size == @names.size

@@ -49,7 +49,8 @@ pub type SiteReader {
 pub fn SiteReader.new() -> SiteReader { SiteReader {} }
 
 pub fn SiteReader.add_line(edit self, keyword: [u8], values: [Field]) {
-  spec first_fault = line_rules.site_line_fault(old @names, old @links.size, keyword, values)
+  spec first_fault =
+    line_rules.site_line_fault(old @names, old @links.size, old @setup_fee, keyword, values)
   claim succeeds == (first_fault is none)
   claim if fails Fault(fault) { fault.kind == first_fault }
 
@@ -64,9 +65,10 @@ pub fn SiteReader.add_line(edit self, keyword: [u8], values: [Field]) {
       and @links == old @links
       and @link_kinds == old @link_kinds
       and @prices == old @prices
+      and @setup_fee == old @setup_fee
   }
 
-  claim if succeeds and keyword != "station" {
+  claim if succeeds and (keyword == "grade" or keyword == "wall") {
     @link_kinds.last() is some(kind)
       and @links.last() is some(rises)
       and @prices.last() is some(price)
@@ -79,6 +81,13 @@ pub fn SiteReader.add_line(edit self, keyword: [u8], values: [Field]) {
       and @prices == old @prices + [price]
       and @names == old @names
       and @stations == old @stations
+      and @setup_fee == old @setup_fee
+  }
+
+  claim if succeeds and keyword == "setup" {
+    @setup_fee is some(fee)
+      and line_rules.describes_setup(values, fee)
+      and identical(self, SiteReader { ..old self, setup_fee: fee })
   }
 
   claim never panics
@@ -89,8 +98,10 @@ pub fn SiteReader.add_line(edit self, keyword: [u8], values: [Field]) {
     @add_link(:grade, values)
   } else if keyword == "wall" {
     @add_link(:wall, values)
+  } else if keyword == "setup" {
+    @add_setup(values)
   } else {
-    fail Fault(:malformed, "expected station, grade or wall")
+    fail Fault(:malformed, "expected setup, station, grade or wall")
   }
 }
 
@@ -121,6 +132,16 @@ pub fn SiteReader.finish(take self) -> Site {
 }
 
 fn SiteReader.needs_station(self) -> Bool { @stations.size == @links.size }
+
+fn SiteReader.add_setup(edit self, values: [Field]) {
+  if not @stations.is_empty() {
+    fail Fault(:malformed, "setup must come before the first station")
+  }
+
+  if @setup_fee is not none { fail Fault(:malformed, "setup is repeated") }
+  check_count(values, 1)
+  @setup_fee = read_fee(values[0])
+}
 
 fn SiteReader.add_station(edit self, values: [Field]) {
   if not @needs_station() { fail Fault(:malformed, "expected a grade or a wall") }
@@ -221,7 +242,7 @@ fn read_band(values: [Field]) -> Band {
 
   over = read_height(values[0], "OVER")
   rate = Rate.of(read_number(values[1], "RATE", 2)) else fail out_of_range("RATE")
-  fee = Fee.of(read_number(values[2], "FEE", 2)) else fail out_of_range("FEE")
+  fee = read_fee(values[2])
   Band { over, rate, fee }
 }
 
@@ -252,4 +273,8 @@ fn read_slope(field: [u8], label: Str) -> Slope {
 
 fn read_height(field: [u8], label: Str) -> Height {
   Height.of(read_number(field, label, 3)) else fail out_of_range(label)
+}
+
+fn read_fee(field: [u8]) -> Fee {
+  Fee.of(read_number(field, "FEE", 2)) else fail out_of_range("FEE")
 }

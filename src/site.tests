@@ -148,3 +148,28 @@ test "a price's fields are checked from the left, and before MIN is compared wit
   expect link_fault(each("wall 2 1 1 0 0 0", "wall 0 x -1 0 0 0", "wall 0 1 1 0 x -1"))
     == :malformed
 }
+
+test "a setup fee is read in hundredths, and a fee of zero is still a fee" {
+  (written, fee) = each(("0", 0), ("-0", 0), ("99.95", 9995), ("1000000", 100_000_000))
+  expect read_site("setup {written}; station a 1 0 1 1").setup_fee == Fee(fee)
+  expect read_site("station setup 1 0 1 1").setup_fee is none
+}
+
+test "a setup line has one value, whose form is checked before its range" {
+  expect fault_of("setup; station a 1 0 1 1") == :missing
+  for values in ["1 1", "-1 1", "-1.000", "-", "+1"] {
+    expect fault_of("setup {values}; station a 1 0 1 1") == :malformed
+  }
+
+  expect fault_of("setup {each("-0.01", "1000000.01")}; station a 1 0 1 1") == :limit
+}
+
+test "setup comes once, before the first station, and its place is checked first" {
+  before = each("setup 0", "station a 1 0 1 1", "station a 1 0 1 1; wall 0 1")
+  expect fault_of("{before}; {each("setup 1", "setup", "setup -1")}") == :malformed
+}
+
+test "a station still has to follow a setup line" {
+  expect fault_of("setup 1") == :missing
+  expect fault_of("setup 1; wall 0 1; station a 1 0 1 1") == :malformed
+}
