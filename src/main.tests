@@ -4,6 +4,7 @@ import server/scenarios { CommandResult, run_command, start_command, write_file 
 import ./model
 import ./sample_sites { Metres, Pieces, Pin, site_text }
 import ./tight_sites
+import ./units { Fee }
 
 fn with_tool(scene: fn()) { scenarios.run(main, autostart: false, scene) }
 
@@ -354,6 +355,20 @@ test "check prints what the model does" (seed: u64) with scenarios {
   })
 }
 
+test "with a setup fee, each command prints what the model does" (seed: u64) with scenarios {
+  sample = each(
+    tight_sites.draw(seed, is_priced: false),
+    tight_sites.draw(seed, is_priced: true),
+    tight_sites.draw_gentle(seed),
+  )
+  site = tight_sites.setup_line(seed) + sample.site
+  with_tool(() => {
+    expect run_on("solve", site) == model.solve(site)
+    expect run_on("ranges", site) == model.ranges(sample.site)
+    expect run_check(site, sample.plan) == model.check_plan(site, sample.plan)
+  })
+}
+
 fn lines_starting(words: [Str], text: Str) -> List<Text> {
   text.lines().filter(line => words.has(line.cut(' ').0)).map(line => "{line}")
 }
@@ -370,12 +385,15 @@ test "prices change no range, no breach and no refusal" (seed: u64) with scenari
   })
 }
 
-test "P6: check passes what solve prints, with no excess" (pieces: Pieces) with scenarios {
+test "P6: check passes what solve prints, with no excess" (pieces: Pieces, setup_fee: Fee?)
+    with scenarios {
+  setup_line = setup_fee.map(fee => "setup {decimal.text(fee, 2)}\n") else ""
   with_tool(() => {
-    solved = run_on("solve", site_text(pieces))
+    solved = run_on("solve", setup_line + site_text(pieces))
     expect solved.exit_code == 0
     is_priced = pieces[1..].any(piece => piece.is_wall and piece.quote is not none)
-    totals = solved.stdout.lines().last_items(if is_priced { 5 } else { 4 }).join("\n")
+    line_count = (if is_priced { 5 } else { 4 }) + (if setup_fee is none { 0 } else { 1 })
+    totals = solved.stdout.lines().last_items(line_count).join("\n")
     expect run_command("check s.txt -", input: solved.stdout)
       == printed("{totals}\nexcess 0.000000\n")
   })
@@ -458,6 +476,23 @@ test "the drawn prices often change the best plan" {
   }
 
   expect changed >= 20
+}
+
+test "the drawn setup fees often change the best plan, and are often paid" {
+  var changed = 0, paid = 0
+  for seed in 0..300 {
+    site = tight_sites.draw_gentle(u64(seed)).site
+    without = model.solve(site).stdout
+    with_fee = model.solve(tight_sites.setup_line(u64(seed)) + site).stdout
+    if lines_starting(["station"], with_fee) != lines_starting(["station"], without) {
+      changed += 1
+    } else if lines_starting(["cost"], with_fee) != lines_starting(["cost"], without) {
+      paid += 1
+    }
+  }
+
+  expect changed >= 30
+  expect paid >= 30
 }
 
 test "the drawn plans often have an excess, and make every kind of breach" {

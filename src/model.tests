@@ -7,7 +7,7 @@ data Limits { least: Int, greatest: Int }  // centimetres
 data Station { name: Text, area: Int, ground: Int, cut: Int, fill: Int, window: Limits }
 data Band { over: Int, rate: Int, fee: Int }
 data Link { keyword: Text, rises: Limits, length: Int = 0, bands: List<Band> = [] }
-data Site { stations: List<Station> = [], links: List<Link> = [] }
+data Site { stations: List<Station> = [], links: List<Link> = [], setup_fee: Int? = none }
 
 pub fn solve(site_text: Str) -> CommandResult {
   site = read_site(site_text)
@@ -87,6 +87,7 @@ fn read_site(text: Str) -> Site {
   var site = Site {}
   for words in lines_of(text) {
     match words {
+      ["setup", fee] => site.setup_fee = number(fee, 2)
       ["wall", least, greatest, ..] => {
         rises = rounded(number(least, 3), number(greatest, 3), 10)
         var wall = Link { keyword: "wall", rises }
@@ -212,12 +213,24 @@ fn Site.walls(self, plan: [Int]) -> i128 {
   sum
 }
 
-fn Site.cost(self, plan: [Int]) -> i128 { @earthwork(plan).cost + @walls(plan) }
+// R14
+fn Site.setup(self, plan: [Int]) -> i128 {
+  var highest = 0
+  for at, link in @links {
+    if not link.bands.is_empty() { highest = max(highest, plan[at + 1] - plan[at]) }
+  }
+
+  if highest > 0 { 10_000 * (@setup_fee else 0) } else { 0 }
+}
+
+fn Site.cost(self, plan: [Int]) -> i128 { @earthwork(plan).cost + @walls(plan) + @setup(plan) }
 
 fn Site.totals(self, plan: [Int]) -> Text {
   sums = @earthwork(plan)
   is_priced = @links.any(link => not link.bands.is_empty())
   walls = if is_priced { "walls {decimal.text(@walls(plan), 6)}\n" } else { "" }
+  setup = if @setup_fee is none { "" } else { "setup {decimal.text(@setup(plan), 6)}\n" }
   "cut {decimal.text(sums.cut, 4)}\nfill {decimal.text(sums.fill, 4)}\n"
-    + "net {decimal.text(sums.fill - sums.cut, 4)}\n{walls}cost {decimal.text(@cost(plan), 6)}\n"
+    + "net {decimal.text(sums.fill - sums.cut, 4)}\n{walls}{setup}"
+    + "cost {decimal.text(@cost(plan), 6)}\n"
 }

@@ -7,7 +7,10 @@ import random { Rng }
 pub data Sample { site: Text, plan: Text }
 
 const names: List<Text> = ["a", "A", "b2", "-", "7", "wall", "Top_terrace-20-bytes"]
-const ignored_keywords: List<Text> = ["grade", "wall", "cut", "fill", "net", "walls", "cost"]
+
+const ignored_keywords: List<Text> = [
+  "grade", "wall", "cut", "fill", "net", "walls", "setup", "cost",
+]
 
 // A seed gives the same limits and the same plan, with prices or without.
 pub fn draw(seed: u64, is_priced: Bool) -> Sample {
@@ -37,6 +40,33 @@ pub fn draw(seed: u64, is_priced: Bool) -> Sample {
 
   rng.shuffle(edit plan)
   Sample { site: file_text(edit rng, lines), plan: file_text(edit rng, plan) }
+}
+
+// A line to put in front of a site.
+pub fn setup_line(seed: u64) -> Text {
+  var rng = random.new(seed +% 1)
+  "setup {amount(edit rng, 100_000_000, 2)}\n"
+}
+
+// A gentle slope with cheap walls, most of which may have no height. A setup fee often changes its
+// best plan, which it hardly ever does for a site from `draw`.
+pub fn draw_gentle(seed: u64) -> Sample {
+  var rng = random.new(seed), site = "", plan = "", elevation = 0
+  for at in 0..rng.between(2, 5) {
+    if at > 0 {
+      band = "{decimal.text(rng.below(25), 3)} {rng.below(2)} {decimal.text(rng.below(2), 2)}"
+      priced = "wall {one_of<Str>(edit rng, ["0", "0", "0", "0.01"])} 0.03 1 {band}"
+      site.add(one_of<Str>(edit rng, [priced, priced, "wall 0 0.02", "grade 1 -1 1"]) + "\n")
+      elevation += rng.below(3)
+    }
+
+    ground = decimal.text(elevation, 2)
+    bounds = "{decimal.text(elevation - 3, 2)} {decimal.text(elevation + 3, 2)}"
+    site.add("station s{at} 1 {ground} {rng.between(1, 3)} {rng.between(1, 3)} {bounds}\n")
+    plan.add("station s{at} {ground}\n")
+  }
+
+  Sample { site, plan }
 }
 
 fn moved(edit rng: Rng, elevation: Int) -> Int {

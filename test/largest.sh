@@ -50,6 +50,21 @@ cost 6875.000000
 excess 0.000000
 END
 
+# The ground climbs 1 cm at each wall, for free but for the setup fee, so a plan is chosen twice.
+# Levelling it costs 625, and at that fee the level plan loses the tie, since it starts higher.
+for fee in 625 625.01 1000000; do
+  echo "setup $fee" > site
+  largest_site 100 'wall 0 50 1000 10 10000 9 20 5000 1000000 30 1 0 40 7000 5' \
+    | awk '$1 == "station" { $0 = $1 " " $2 " 1 " (100 + 0.01 * n++) " 1 1" } { print }' >> site
+  timeout 10 "$PROGRAM" solve site > plan
+  if [ "$fee" = 625 ]; then rise=0.01 paid=625; else rise=0.00 paid=0; fi
+  test "$(grep -c "^wall $rise 0.000000$" plan)" = 499
+  timeout 10 "$PROGRAM" check site plan > out
+  grep -qx "setup $paid.000000" out
+  grep -qx 'cost 625.000000' out
+  grep -qx 'excess 0.000000' out
+done
+
 # The dearest walls: every other one is 10,500 m high, and the rest fall as far and are free.
 largest_site -500 'wall 0 50 1000 0 10000 1000000' > site
 awk '$1 == "station" { print $1, $2, (n++ % 2 ? 10000 : -500) }' site > plan
