@@ -36,7 +36,13 @@ pub fn totals(
     sums.cost += station.cost_at(plan[at])
   }
 
-  for front, price in prices { sums.walls += price.cost_at(plan[front + 1] - plan[front]) }
+  prove sums.cost == plan_earthwork(stations, plan)
+  for front, price in prices {
+    invariant if sums.walls > 0 { is_setup_due(prices, plan) }
+
+    sums.walls += price.cost_at(plan[front + 1] - plan[front])
+  }
+
   if setup_fee is some(fee) and needs_crew(prices, plan) { sums.setup = 10_000 * fee }
   sums.cost += sums.walls + sums.setup
   sums
