@@ -46,7 +46,11 @@ pub type SiteReader {
     every j in 0..i { @names[j] != @names[i] }
   }
 
-pub fn SiteReader.new() -> SiteReader { SiteReader {} }
+pub fn SiteReader.new() -> SiteReader {
+  claim result.setup_fee is none
+
+  SiteReader {}
+}
 
 pub fn SiteReader.add_line(edit self, keyword: [u8], values: [Field]) {
   spec first_fault =
