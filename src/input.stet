@@ -11,7 +11,10 @@ import ./site { Site, SiteReader }
 pub fn is_standard_input(file: Str) -> Bool { file == "-" }
 
 pub fn load_site(file: Setting) -> Site {
-  claim if succeeds { was_read_to_the_end() }
+  claim before io.Reader.next(_) { is_input_stream() or io.File.stat returned _ }
+  claim if succeeds {
+    was_read_to_the_end() and (is_input_stream() or stayed_the_same())
+  }
 
   var reader = SiteReader.new()
   each_line(file, (keyword, values) => reader.add_line(keyword, values))
@@ -19,7 +22,10 @@ pub fn load_site(file: Setting) -> Site {
 }
 
 pub fn load_plan(file: Setting, site: Site) -> List<Centimetres> {
-  claim if succeeds { was_read_to_the_end() }
+  claim before io.Reader.next(_) { is_input_stream() or io.File.stat returned _ }
+  claim if succeeds {
+    was_read_to_the_end() and (is_input_stream() or stayed_the_same())
+  }
 
   var reader = PlanReader.new(site.names)
   each_line(file, (keyword, values) => reader.add_line(keyword, values))
@@ -30,6 +36,20 @@ pub fn load_plan(file: Setting, site: Site) -> List<Centimetres> {
 // that looks right.
 spec fn was_read_to_the_end() -> Bool {
   last io.Reader.next returned none and io.Reader.next never failed
+}
+
+// Standard input has no size or time to compare unless it can be opened as a file.
+spec fn is_input_stream() -> Bool { io.open_stdin returned none }
+
+// The file was looked at again after its last read, and if it's an ordinary one, every look found
+// the same size and time. The callers' `before` claims put one look ahead of the first read.
+spec fn stayed_the_same() -> Bool {
+  (after io.Reader.next(_) returned _ { io.File.stat returned _ })
+    and every io.File.stat(_) returned one {
+      every io.File.stat(_) returned other {
+        one.kind != :file or (one.size == other.size and one.modified == other.modified)
+      }
+    }
 }
 
 // Passes `handle` the first field of each line, and the rest.

@@ -1,6 +1,10 @@
 // These tests run the real main on a simulated machine.
 import decimal
-import server/scenarios { CommandResult, run_command, start_command, write_file }
+import file_details
+import io
+import sim
+import system { FileTime }
+import server/scenarios { CommandResult, main_host, run_command, start_command, write_file }
 import ./model
 import ./sample_sites { Metres, Pieces, Pin, site_text }
 import ./tight_sites
@@ -303,6 +307,83 @@ test "a bad site is reported with its file, and its line if it has one" with sce
     expect run_command("solve none.txt")
       == refused(3, "unreadable: none.txt: no such file or folder")
     expect run_command("solve 'a\nb'") == refused(3, `unreadable: a\nb: no such file or folder`)
+  })
+}
+
+// What a file holds, and when it was last modified, in seconds.
+data Version { bytes: List<u8>, modified: Int = 0 }
+
+// Writes f.txt in place, so a command that has it open sees the change.
+fn put_version(version: Version) {
+  main_host().run_function(() => {
+    file = io.open_to_write("f.txt")
+    file.write_at(0, version.bytes)
+    file.resize(version.bytes.size)
+    file_details.set_metadata(file, modified: FileTime.from_seconds(version.modified))
+  })
+}
+
+// Calls `change` just before each of a command's file operations in turn, with f.txt as `original`
+// at each start. Returns the command's result for each.
+fn results_of_change(
+  arguments: Str,
+  input: Str,
+  original: Version,
+  change: concurrent fn(),
+) -> List<CommandResult> {
+  var results = List<CommandResult>()
+  loop {
+    put_version(original)
+    (outcome, changed) = sim.pause_at_file_operation(
+      results.size + 1,
+      1m,
+      () => run_command(arguments, input),
+      _ => change(),
+    )
+    if changed is none { return results }
+    results.push(outcome)
+  }
+}
+
+// A command's first two file operations open its file, and see how it stands then.
+const opening_operations = 2
+
+// These take several reads.
+fn long_comments() -> Text { "# notes\n".repeat(1000) }
+
+fn refused_as_changed() -> CommandResult {
+  refused(3, "unreadable: f.txt: the file changed while it was being read")
+}
+
+test "no answer comes from a file whose size or time changes as it's read" (seed: u64, lost: u8)
+    with scenarios {
+  sample = tight_sites.draw(seed, is_priced: true)
+  (arguments, text, input) = each(
+    ("solve f.txt", sample.site, ""),
+    ("ranges f.txt", sample.site, ""),
+    ("check f.txt -", sample.site, sample.plan),
+    ("check - f.txt", sample.plan, sample.site),
+  )
+
+  // The short one may end in the middle of a line, as a file that's still being written does.
+  whole = Version { bytes: concat([long_comments(), text]) }
+  short = Version { bytes: whole.bytes[..whole.bytes.size - 1 - Int(lost)] }
+  (original, changed) = each(
+    (short, whole),
+    (whole, short),
+    (whole, Version { ..whole, modified: 1 }),
+    (whole, Version { ..whole, modified: -1 }),
+  )
+  with_tool(() => {
+    put_version(changed)
+    undisturbed = run_command(arguments, input)
+    expect undisturbed.exit_code != 3
+
+    results = results_of_change(arguments, input, original, () => put_version(changed))
+    expect results.size > opening_operations + 1
+    for at, outcome in results {
+      expect outcome == if at < opening_operations { undisturbed } else { refused_as_changed() }
+    }
   })
 }
 
