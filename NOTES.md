@@ -30,8 +30,15 @@ None.
 14. The setup fee is charged exactly when a priced wall rises above zero, and never twice (R14).
 15. A site without a `setup` line is chosen for and billed by its earthwork and walls alone, and its
     output has no `setup` line.
+16. No answer comes from a file whose size or modification time changed while it was read (R15).
+    Standard input is let off if it was partly read already or is open for writing too, and then
+    lines that are appended during the read are included.
+17. A file that stays unchanged, a pipe or a terminal is never refused as changed.
 
 ## Other rules
 - A CR that isn't just before an LF is part of a field, even at the very end of a file. So is a
   byte-order mark.
 - Reading stops at the first bad line, so that line is reported even if the rest can't be read.
+- A last line without an LF isn't judged until the reading has ended, so a change to the file is
+  reported before that line's faults.
+- A file that's renamed over or removed while it's read gives the old content's answer.
