@@ -387,6 +387,87 @@ test "no answer comes from a file whose size or time changes as it's read" (seed
   })
 }
 
+test "a change comes after a bad line that's met first, and before any other fault" with scenarios {
+  bad_line = refused(4, "limit: f.txt: line 1: AREA is out of range")
+  (arguments, text, input, expected) = each(
+    ("solve f.txt", "station a -1 0 1 1\n", "", bad_line),
+    ("solve f.txt", "station a -1 0 1 1", "", refused_as_changed()),
+    ("solve f.txt", "", "", refused_as_changed()),
+    ("solve f.txt", "station a 1 0 1 1\nwall 0 1\n", "", refused_as_changed()),
+    ("ranges f.txt", blocked_site, "", refused_as_changed()),
+    ("check f.txt none.txt", wall_site, "", refused_as_changed()),
+    ("check - f.txt", "station a 1\n", wall_site, refused_as_changed()),
+  )
+  original = Version { bytes: text.bytes }
+  with_tool(() => {
+    results = results_of_change(arguments, input, original, () => {
+      put_version(Version { ..original, modified: 1 })
+    })
+
+    expect results[opening_operations] == expected
+  })
+}
+
+test "a file that's renamed over or removed as it's read gives its old answer" with scenarios {
+  is_replaced = each(false, true)
+  original = Version { bytes: concat([long_comments(), wall_site]) }
+  with_tool(() => {
+    results = results_of_change("solve f.txt", "", original, () => {
+      main_host().run_function(() => {
+        if is_replaced { io.save("f.txt", blocked_site) } else { io.remove("f.txt") }
+      })
+    })
+
+    expect results.size > opening_operations + 1
+    for outcome in results[1..] { expect outcome == model.solve(wall_site) }
+  })
+}
+
+test "comments may come between any lines, and the last LF may be missing" with scenarios {
+  with_tool(() => {
+    expect run_on(
+      "solve",
+      "station a 10 0 2 1\n# notes\n# more notes\nwall 0 1\nstation b 10 2 2 1\n",
+    )
+      == printed(
+        "station a 1.00 1.000\nwall 1.00\nstation b 2.00 0.000\n"
+          + "cut 0.0000\nfill 10.0000\nnet 10.0000\ncost 10.000000\n"
+      )
+    write_file("jobs/hill/site.txt", "station a 10 5 2 1\nwall 0 1\n# notes\nstation b 10 5 2 1")
+    expect run_command("solve jobs/hill/site.txt") == printed(
+      "station a 5.00 0.000\nwall 0.00\nstation b 5.00 0.000\n"
+        + "cut 0.0000\nfill 0.0000\nnet 0.0000\ncost 0.000000\n"
+    )
+    expect run_check("station a 10 0 2 1\n", "station a 0\n# notes\nstation zz 1\n")
+      == refused(4, "unknown: p.txt: line 3: the site has no station zz")
+  })
+}
+
+test "a site that's given as a plan has its areas read as elevations" with scenarios {
+  with_tool(() => {
+    write_file("s.txt", "station a 10 10 1 1\nwall 0 1\nstation b 10 10.5 1 1\n")
+    expect run_command("check s.txt s.txt")
+      == printed("cut 5.0000\nfill 0.0000\nnet -5.0000\ncost 5.000000\nexcess 5.000000\n")
+  })
+}
+
+test "a station that's free to cut sinks as far as it may" with scenarios {
+  with_tool(() => {
+    site = "station a 10 10 0 1\nwall 0 1\nstation b 10 10 0 1 9.5 -\n"
+    expect run_command("solve -", input: site) == printed(
+      "station a 8.50 -1.500\nwall 1.00\nstation b 9.50 -0.500\n"
+        + "cut 20.0000\nfill 0.0000\nnet -20.0000\ncost 0.000000\n"
+    )
+  })
+}
+
+test "a lone CR ends neither a line nor a comment" with scenarios {
+  with_tool(() => {
+    expect run_on("solve", "station a 1 0 1 1 # front\rwall 0 1\rstation b 1 1 1 1\r")
+      == printed("station a 0.00 0.000\ncut 0.0000\nfill 0.0000\nnet 0.0000\ncost 0.000000\n")
+  })
+}
+
 test "a byte-order mark is part of the first field" with scenarios {
   with_tool(() => {
     expect run_on("solve", "\u{feff}station a 1 0 1 1\n")

@@ -12,12 +12,12 @@ yes '# notes' | head -c 60000000 > comments
 # Whether the process $1 is still there, and has read less than $2 bytes.
 has_read_under() { read -r _ count 2> /dev/null < "/proc/$1/io" && [ "$count" -lt "$2" ]; }
 
-# Runs the program with the arguments and redirections $2, and stops it in the middle of the
-# comments to run the command $1. If the program gets past them first, it's run again.
+# Runs the program with the arguments and redirections $2, after any commands in $3, and stops it in
+# the middle of the comments to run the command $1. If it gets past them first, it's run again.
 change_midway() {
   case_name="$1 during $2"
   for _ in 1 2 3 4 5 6 7 8 9 10; do
-    sh -c "exec \"\$PROGRAM\" $2" > out 2> err &
+    sh -c "${3:-:}; exec \"\$PROGRAM\" $2" > out 2> err &
     pid=$!
     while has_read_under $pid 1000000; do :; done
     kill -STOP $pid 2> /dev/null || true
@@ -79,3 +79,27 @@ expect_refused site
 make_file site 'station a 10 0 2 1\nwall 0 1\n' 'station b 10 0 2 1\n'
 change_midway raise_grounds 'solve - < site'
 expect_refused -
+
+make_file site 'station a 10 0 2 1\n' ''
+change_midway ': > site' 'solve site'
+expect_refused site
+
+# Standard input that's open for writing too, or partly read, has no size or time to compare. What's
+# added to it is read.
+make_file site 'station a 10 0 2 1\n' ''
+change_midway add_station 'solve - <> site'
+expect_result 0 'cost 10.000000' ''
+
+make_file site 'skipped\nstation a 10 0 2 1\n' ''
+change_midway add_station 'solve -' 'exec < site; read -r _'
+expect_result 0 'cost 10.000000' ''
+
+# A pipe's time moves as it's written, and that's no change.
+mkfifo pipe
+for case_name in 'solve pipe' 'solve - < pipe'; do
+  { printf 'station a 10 0 2 1\nwall 0'; sleep 0.3; printf ' 1\nstation b 10 2 2 1\n'; } > pipe &
+  code=0
+  eval "\"\$PROGRAM\" $case_name" > out 2> err || code=$?
+  wait
+  expect_result 0 'cost 10.000000' ''
+done
