@@ -1,7 +1,14 @@
 # Notes
 
 ## Open questions about the spec
-None.
+1. Is a second line of error acceptable in a folder whose full path has 4,096 bytes or more? SPEC.md
+   allows one line, but there Stet's runtime denies every relative name, and prints a line of its
+   own first. It has no call that finds this out quietly. Each way round it reaches other files, so
+   neither is taken:
+   - With `may read anything` in package.stet the file is read, but any other could be too.
+   - The program could keep a copy of standard error, and point the real one at /dev/null. That
+     leaves one line. But nearly every run would then open /dev/null and files under /proc, against
+     "Reach", and a crash would print nothing.
 
 ## Rules that must always hold
 1. A plan from `solve` never breaks a wall height, a slope or an elevation bound, and a site is

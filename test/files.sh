@@ -42,3 +42,18 @@ expect_failure 3 'error: unwritable:' sh -c '"$PROGRAM" solve site >&-'
 # Reading stops at the first bad line, even if the input never ends.
 expect_failure 4 'error: malformed: -: line 1' \
   sh -c 'yes 2> /dev/null | timeout 10 "$PROGRAM" solve -'
+
+# In a folder whose full path has over 4,096 bytes, the runtime denies a relative name, and says so
+# on a line of its own. Standard input and a shorter full name still work.
+top=$PWD
+long_name=$(printf '%0200d' 0)
+for _ in $(seq 21); do mkdir "$long_name"; cd -P "$long_name" 2> /dev/null; done
+cp "$top/site" site
+"$PROGRAM" solve - < site | diff "$top/expected" -
+"$PROGRAM" solve "$top/site" | diff "$top/expected" -
+code=0
+"$PROGRAM" solve site > out 2> err || code=$?
+test "$code $(cat out)" = '3 '
+test "$(sed '1{/^Limits: denied /d;}' err)" = 'error: unreadable: site: access is denied'
+cd "$top"
+rm -r "$long_name"
