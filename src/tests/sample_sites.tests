@@ -1,5 +1,5 @@
 // Builds feasible sites from generated values, by putting limits around a hidden plan.
-import ./units { Area, Fee, Length, Rate, Weight }
+import ../units { Area, Fee, Length, Rate, Weight }
 
 pub type Metres = Decimal(3)
 type Tenths = Decimal(1)
