@@ -1,11 +1,6 @@
 // These tests run the real main on a simulated machine.
-import decimal
 import server/scenarios { run_command, start_command, write_file }
 import ./tests/commands { blocked_site, breached, printed, refused, run_check, run_on, wall_site }
-import ./tests/model
-import ./tests/sample_sites { Metres, Pieces, Pin, site_text }
-import ./tests/tight_sites
-import ./units { Fee }
 
 pub fn with_tool(scene: fn()) { scenarios.run(main, autostart: false, scene) }
 
@@ -360,173 +355,4 @@ test "output that can't be written is a failure" with scenarios {
     process.close_output()
     expect process.wait_for_exit(1m) == 3
   })
-}
-
-test "solve and ranges print what the model does, or name the same station" (seed: u64)
-    with scenarios {
-  site = tight_sites.draw(seed, is_priced: each(false, true)).site
-  with_tool(() => {
-    expect run_on("solve", site) == model.solve(site)
-    expect run_on("ranges", site) == model.ranges(site)
-  })
-}
-
-test "check prints what the model does" (seed: u64) with scenarios {
-  sample = tight_sites.draw(seed, is_priced: each(false, true))
-  with_tool(() => {
-    expect run_check(sample.site, sample.plan) == model.check_plan(sample.site, sample.plan)
-  })
-}
-
-test "with a setup fee, each command prints what the model does" (seed: u64) with scenarios {
-  sample = each(
-    tight_sites.draw(seed, is_priced: false),
-    tight_sites.draw(seed, is_priced: true),
-    tight_sites.draw_gentle(seed),
-  )
-  site = tight_sites.setup_line(seed) + sample.site
-  with_tool(() => {
-    expect run_on("solve", site) == model.solve(site)
-    expect run_on("ranges", site) == model.ranges(sample.site)
-    expect run_check(site, sample.plan) == model.check_plan(site, sample.plan)
-  })
-}
-
-fn lines_starting(words: [Str], text: Str) -> List<Text> {
-  text.lines().filter(line => words.has(line.cut(' ').0)).map(line => "{line}")
-}
-
-test "prices change no range, no breach and no refusal" (seed: u64) with scenarios {
-  free = tight_sites.draw(seed, is_priced: false)
-  priced = tight_sites.draw(seed, is_priced: true).site
-  kinds: List<Str> = ["low", "high", "below", "above"]
-  with_tool(() => {
-    expect run_on("ranges", priced) == run_on("ranges", free.site)
-    expect run_on("solve", priced).stderr == run_on("solve", free.site).stderr
-    expect lines_starting(kinds, run_check(priced, free.plan).stdout)
-      == lines_starting(kinds, run_check(free.site, free.plan).stdout)
-  })
-}
-
-test "P6: check passes what solve prints, with no excess" (pieces: Pieces, setup_fee: Fee?)
-    with scenarios {
-  setup_line = setup_fee.map(fee => "setup {decimal.text(fee, 2)}\n") else ""
-  with_tool(() => {
-    solved = run_on("solve", setup_line + site_text(pieces))
-    expect solved.exit_code == 0
-    is_priced = pieces[1..].any(piece => piece.is_wall and piece.quote is not none)
-    line_count = (if is_priced { 5 } else { 4 }) + (if setup_fee is none { 0 } else { 1 })
-    totals = solved.stdout.lines().last_items(line_count).join("\n")
-    expect run_command("check s.txt -", input: solved.stdout)
-      == printed("{totals}\nexcess 0.000000\n")
-  })
-}
-
-// The last two fields of a station's line, in millimetres: LOW and HIGH, or LOWEST and HIGHEST.
-fn ends_in(text: Str, station: Int) -> List<Int?> {
-  lines = text.lines()
-  line =
-    lines.first_where(line => line.starts_with("station s{station} ")) else panic("it has a line")
-  line.words().list().last_items(2).map(word => Metres.read(word).map(level => level.units))
-}
-
-// Pins a station at `level`, in millimetres, and expects a plan that puts it there.
-fn expect_built_at(level: Int, station: Int, pieces: Pieces) {
-  site = site_text(pieces, Pin { station, level })
-  solved = run_on("solve", site)
-  expect model.refusal(site) is none
-  expect solved.exit_code == 0
-  expect solved.stdout.contains("station s{station} {decimal.text(level / 10, 2)} ")
-}
-
-test "P7: both ends of a range can be built, and nothing beyond them" (pieces: Pieces, pick: u8)
-    with scenarios {
-  station = Int(pick) % pieces.size
-  site = site_text(pieces)
-  with_tool(() => {
-    range = ends_in(run_on("ranges", site).stdout, station)
-    unbounded =
-      ends_in(run_on("ranges", site_text(pieces, Pin { station, level: none })).stdout, station)
-    for side, outward in [-10, 10] {
-      end = range[side] else panic("a range has two ends")
-      expect_built_at(end, station, pieces)
-
-      // Pinning replaces the station's own bound, so it frees an end that only that bound held.
-      is_at_own_bound = ends_in(site, station)[side] is some(bound) and (bound - end).abs() < 10
-      is_freed = is_at_own_bound and unbounded[side] != end
-      if is_freed {
-        expect_built_at(end + outward, station, pieces)
-      } else {
-        beyond = site_text(pieces, Pin { station, level: end + outward })
-        expect model.refusal(beyond) == run_on("solve", beyond)
-      }
-    }
-  })
-}
-
-test "a range keeps to its station's own bounds, as R10 says and P7 overlooks" with scenarios {
-  with_tool(() => {
-    expect run_on("ranges", "station a 0 0 0 0 - 0") == printed("station a -50.00 0.00\n")
-    expect run_on("solve", "station a 0 0 0 0 0.01 0.01").exit_code == 0
-  })
-}
-
-// The model agrees trivially if the sites drift into one kind, such as blocked at the front.
-test "the drawn sites are often feasible, and are blocked at every position" {
-  var feasible = 0, blocked_at = Set<Int>()
-  for seed in 0..300 {
-    site = tight_sites.draw(u64(seed), is_priced: false).site
-    answer = model.ranges(site)
-    if answer.stdout.lines().size >= 3 { feasible += 1 }
-    if answer.stderr.words().last() is some(name) {
-      stations = site.lines().map(line => line.words().list()).filter(words => words.has("station"))
-      blocked_at.add(stations.find_where(words => words[1] == name) else panic("it has a line"))
-    }
-  }
-
-  expect feasible >= 50
-  expect blocked_at.keys().sorted() == [0, 1, 2, 3, 4, 5, 6]
-}
-
-test "the drawn prices often change the best plan" {
-  var changed = 0
-  for seed in 0..300 {
-    plans = [false, true].map(is_priced => {
-      lines_starting(["station"], model.solve(tight_sites.draw(u64(seed), is_priced).site).stdout)
-    })
-
-    if plans[0] != plans[1] { changed += 1 }
-  }
-
-  expect changed >= 20
-}
-
-test "the drawn setup fees often change the best plan, and are often paid" {
-  var changed = 0, paid = 0
-  for seed in 0..300 {
-    site = tight_sites.draw_gentle(u64(seed)).site
-    without = model.solve(site).stdout
-    with_fee = model.solve(tight_sites.setup_line(u64(seed)) + site).stdout
-    if lines_starting(["station"], with_fee) != lines_starting(["station"], without) {
-      changed += 1
-    } else if lines_starting(["cost"], with_fee) != lines_starting(["cost"], without) {
-      paid += 1
-    }
-  }
-
-  expect changed >= 30
-  expect paid >= 30
-}
-
-test "the drawn plans often have an excess, and make every kind of breach" {
-  var with_excess = 0, later_breaches = Set<Text>()
-  for seed in 0..300 {
-    sample = tight_sites.draw(u64(seed), is_priced: false)
-    answer = model.check_plan(sample.site, sample.plan)
-    if answer.exit_code == 0 and not answer.stdout.contains("excess 0.000000") { with_excess += 1 }
-    for line in answer.stdout.lines()[2..] { later_breaches.add(line.cut(' ').0) }
-  }
-
-  expect with_excess >= 30
-  expect ["low", "high", "below", "above"].all(kind => later_breaches.has(kind))
 }

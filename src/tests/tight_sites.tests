@@ -2,6 +2,8 @@
 // every plan. Some limits shut that plan out, so a site may be blocked at any station.
 import decimal
 import random { Rng }
+import ./commands { lines_starting }
+import ./model
 
 // The texts of a site and of a plan for it, which is the hidden plan or has a few stations moved.
 pub data Sample { site: Text, plan: Text }
@@ -174,4 +176,64 @@ fn file_text(edit rng: Rng, lines: [List<Text>]) -> Text {
   }
 
   if rng.chance(0.5) { text.trim_end() } else { text }
+}
+
+// The model agrees trivially if the sites drift into one kind, such as blocked at the front.
+test "the drawn sites are often feasible, and are blocked at every position" {
+  var feasible = 0, blocked_at = Set<Int>()
+  for seed in 0..300 {
+    site = draw(u64(seed), is_priced: false).site
+    answer = model.ranges(site)
+    if answer.stdout.lines().size >= 3 { feasible += 1 }
+    if answer.stderr.words().last() is some(name) {
+      stations = site.lines().map(line => line.words().list()).filter(words => words.has("station"))
+      blocked_at.add(stations.find_where(words => words[1] == name) else panic("it has a line"))
+    }
+  }
+
+  expect feasible >= 50
+  expect blocked_at.keys().sorted() == [0, 1, 2, 3, 4, 5, 6]
+}
+
+test "the drawn prices often change the best plan" {
+  var changed = 0
+  for seed in 0..300 {
+    plans = [false, true].map(is_priced => {
+      lines_starting(["station"], model.solve(draw(u64(seed), is_priced).site).stdout)
+    })
+
+    if plans[0] != plans[1] { changed += 1 }
+  }
+
+  expect changed >= 20
+}
+
+test "the drawn setup fees often change the best plan, and are often paid" {
+  var changed = 0, paid = 0
+  for seed in 0..300 {
+    site = draw_gentle(u64(seed)).site
+    without = model.solve(site).stdout
+    with_fee = model.solve(setup_line(u64(seed)) + site).stdout
+    if lines_starting(["station"], with_fee) != lines_starting(["station"], without) {
+      changed += 1
+    } else if lines_starting(["cost"], with_fee) != lines_starting(["cost"], without) {
+      paid += 1
+    }
+  }
+
+  expect changed >= 30
+  expect paid >= 30
+}
+
+test "the drawn plans often have an excess, and make every kind of breach" {
+  var with_excess = 0, later_breaches = Set<Text>()
+  for seed in 0..300 {
+    sample = draw(u64(seed), is_priced: false)
+    answer = model.check_plan(sample.site, sample.plan)
+    if answer.exit_code == 0 and not answer.stdout.contains("excess 0.000000") { with_excess += 1 }
+    for line in answer.stdout.lines()[2..] { later_breaches.add(line.cut(' ').0) }
+  }
+
+  expect with_excess >= 30
+  expect ["low", "high", "below", "above"].all(kind => later_breaches.has(kind))
 }
