@@ -10,6 +10,9 @@ test "the whole site is validated before the plan is opened" with scenarios {
   with_tool(() => {
     expect run_command("check - none.txt", input: "station a 1 0 1 1\nwall 0 1")
       == refused(4, "missing: -: the site ends in a link")
+    write_file("s.txt", "station a 1 0 1 1\nwall 0 1\n")
+    expect run_command("check s.txt none.txt")
+      == refused(4, "missing: s.txt: the site ends in a link")
   })
 }
 

@@ -43,6 +43,16 @@ test "the examples of solve" with scenarios {
   })
 }
 
+test "a grade may fall toward the back, on ground below zero" with scenarios {
+  with_tool(() => {
+    expect run_on("solve", "station a 1 -2 1 1\ngrade 3.330 -2 -1.5\nstation b 2 -2 1 1\n")
+      == printed(
+        "station a -1.95 0.050\ngrade -0.05\nstation b -2.00 0.000\n"
+          + "cut 0.0000\nfill 0.0500\nnet 0.0500\ncost 0.050000\n"
+      )
+  })
+}
+
 test "a station that's free to cut sinks as far as it may" with scenarios {
   with_tool(() => {
     site = "station a 10 10 0 1\nwall 0 1\nstation b 10 10 0 1 9.5 -\n"
@@ -58,6 +68,13 @@ test "the examples of ranges" with scenarios {
     site = "station a 1 1 1 1 1.004 1.5\nwall 0.2 0.5\nstation b 1 1 1 1 - 1.4\n"
     expect run_on("ranges", site) == printed("station a 1.01 1.20\nstation b 1.21 1.40\n")
     expect run_on("ranges", blocked_site) == refused(5, "infeasible: station b")
+  })
+}
+
+test "with no bounds, a range ends at the 50 m that a station may move" with scenarios {
+  with_tool(() => {
+    expect run_on("ranges", "station a 1 1.234 1 1\nwall 0.501 1\nstation b 1 1.234 1 1\n")
+      == printed("station a -48.76 50.72\nstation b -48.25 51.23\n")
   })
 }
 
@@ -78,6 +95,11 @@ test "checking against an infeasible site lists breaches" with scenarios {
     expect run_check(site, "station a 55\nstation b -51\n") == breached(
       "low a\nhigh a\nbelow a b\nlow b\n"
         + "cut 0.0000\nfill 55.0000\nnet 55.0000\ncost 55.000000\n"
+    )
+    write_file("s.txt", "station a 1 0 1 1 60 -\nwall 0 1\nstation b 1 0 1 1\n")
+    expect run_command("check s.txt -", input: "station a 55\nstation b 51\n") == breached(
+      "low a\nhigh a\nbelow a b\nhigh b\n"
+        + "cut 0.0000\nfill 106.0000\nnet 106.0000\ncost 106.000000\n"
     )
   })
 }
@@ -201,6 +223,21 @@ test "solve leaves a wall out to save the setup fee, and check measures by that"
     expect run_check("setup 850\n{site}", "station a 0\nstation b 0.3\n") == printed(
       "cut 0.0000\nfill 0.0000\nnet 0.0000\nwalls 0.000000\nsetup 850.000000\n"
         + "cost 850.000000\nexcess 849.700000\n"
+    )
+  })
+}
+
+test "fill can save both a wall's cost and the setup fee" with scenarios {
+  site = "setup 100\nstation a 10 0 2 3\nwall 0 1 4 0 10 0\nstation b 10 0.4 4 5\n"
+  with_tool(() => {
+    expect run_on("solve", site) == printed(
+      "station a 0.40 0.400\nwall 0.00 0.000000\nstation b 0.40 0.000\ncut 0.0000\n"
+        + "fill 4.0000\nnet 4.0000\nwalls 0.000000\nsetup 0.000000\ncost 12.000000\n"
+    )
+    write_file("p.txt", "station a 0\nstation b 0.4\n")
+    expect run_command("check - p.txt", input: site) == printed(
+      "cut 0.0000\nfill 0.0000\nnet 0.0000\nwalls 16.000000\nsetup 100.000000\n"
+        + "cost 116.000000\nexcess 104.000000\n"
     )
   })
 }

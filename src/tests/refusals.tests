@@ -92,3 +92,10 @@ test "the station named is the first that can't be met" with scenarios {
     expect run_on(word, site) == refused(5, "infeasible: station d")
   })
 }
+
+test "a site is infeasible if its walls fall a millimetre short of a bound" with scenarios {
+  site = "station a 1 0 1 1 0 0\nwall 0 1\nstation b 1 1 1 1\nwall 0 1\nstation c 1 2 1 1 2.001 -\n"
+  with_tool(() => {
+    expect run_on("ranges", site) == refused(5, "infeasible: station c")
+  })
+}
