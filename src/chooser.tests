@@ -55,7 +55,7 @@ test "if one priced wall has to be built, the setup fee moves nothing" {
 }
 
 // A station and the link behind it, small enough that every plan can be tried.
-data Piece { ground: Ground, area: Small, cut: Small, fill: Small, window: Ends, link: Ends }
+data SmallStation { ground: Ground, area: Small, cut: Small, fill: Small, window: Ends, link: Ends }
 data Ends { below: Small, width: Small }
 type Ground = Int where -40 <= it <= 40
 type Small = Int where 0 <= it <= 4
@@ -63,9 +63,9 @@ type Small = Int where 0 <= it <= 4
 fn Ends.span(self) -> Span { Span { least: 1 - @below, greatest: 1 - @below + @width } }
 
 // Up to three bands, in any order. Their fees and rates are of a size with the earthwork's cost.
-data Quote { length: Small, bands: [(Ground, Small, Small); 3], count: Small }
+data SmallPrice { length: Small, bands: [(Ground, Small, Small); 3], count: Small }
 
-fn Quote.price(self) -> Price {
+fn SmallPrice.price(self) -> Price {
   bands = @bands.first_items(@count)
     .map(((over, rate, fee)) => { Band { over: over.abs(), rate: 1000 * rate, fee } })
 
@@ -110,21 +110,21 @@ fn all_plans(
 }
 
 test "the choice is the first of the cheapest, when every plan is tried" (
-  pieces: [Piece; 5],
-  quotes: [Quote; 4],
+  small_stations: [SmallStation; 5],
+  small_prices: [SmallPrice; 4],
   fee: Small,
 ) {
-  stations = pieces.map(piece => Station {
-    ground: piece.ground,
-    area: 100 * piece.area,
-    cut_weight: piece.cut,
-    fill_weight: piece.fill,
-    window: piece.window.span(),
+  stations = small_stations.map(small => Station {
+    ground: small.ground,
+    area: 100 * small.area,
+    cut_weight: small.cut,
+    fill_weight: small.fill,
+    window: small.window.span(),
   })
 
-  links = pieces.map(piece => piece.link.span())
-  for prices in [List.filled(4, no_price), quotes.map(quote => quote.price())] {
-    for count in 1..=pieces.size {
+  links = small_stations.map(small => small.link.span())
+  for prices in [List.filled(4, no_price), small_prices.map(small => small.price())] {
+    for count in 1..=small_stations.size {
       for setup_fee in [none, Fee.of(fee)] {
         plans = all_plans(stations[..count], links, prices, setup_fee)
         expect choose(stations[..count], links[..count - 1], prices[..count - 1], setup_fee)

@@ -47,7 +47,7 @@ fn split_plainly(text: Str) -> List<Text> {
   lines
 }
 
-table Piece       | text: Str {
+table Fragment    | text: Str {
   letter          | "a"
   eight_fields    | "1 2 3 4 5 6 7 8"
   space           | " "
@@ -58,8 +58,8 @@ table Piece       | text: Str {
   line_feed       | "\n"
 }
 
-test "any text is split as a plain version splits it" (pieces: List<Piece>, pick: Size) {
-  text = pieces.map(piece => piece.text).join("")
+test "any text is split as a plain version splits it" (fragments: List<Fragment>, pick: Size) {
+  text = fragments.map(fragment => fragment.text).join("")
   expect split(text, pick % (text.size + 1)) == split_plainly(text)
 }
 

@@ -3,11 +3,11 @@ import server/scenarios
 import ../main { with_tool }
 import ./commands { lines_starting, run_check, run_on }
 import ./model
-import ./tight_sites
+import ./model_sites
 
 test "solve and ranges print what the model does, or name the same station" (seed: u64)
     with scenarios {
-  site = tight_sites.draw(seed, is_priced: each(false, true)).site
+  site = model_sites.draw(seed, is_priced: each(false, true)).site
   with_tool(() => {
     expect run_on("solve", site) == model.solve(site)
     expect run_on("ranges", site) == model.ranges(site)
@@ -15,7 +15,7 @@ test "solve and ranges print what the model does, or name the same station" (see
 }
 
 test "check prints what the model does" (seed: u64) with scenarios {
-  sample = tight_sites.draw(seed, is_priced: each(false, true))
+  sample = model_sites.draw(seed, is_priced: each(false, true))
   with_tool(() => {
     expect run_check(sample.site, sample.plan) == model.check_plan(sample.site, sample.plan)
   })
@@ -23,11 +23,11 @@ test "check prints what the model does" (seed: u64) with scenarios {
 
 test "with a setup fee, each command prints what the model does" (seed: u64) with scenarios {
   sample = each(
-    tight_sites.draw(seed, is_priced: false),
-    tight_sites.draw(seed, is_priced: true),
-    tight_sites.draw_gentle(seed),
+    model_sites.draw(seed, is_priced: false),
+    model_sites.draw(seed, is_priced: true),
+    model_sites.draw_gentle(seed),
   )
-  site = tight_sites.setup_line(seed) + sample.site
+  site = model_sites.setup_line(seed) + sample.site
   with_tool(() => {
     expect run_on("solve", site) == model.solve(site)
     expect run_on("ranges", site) == model.ranges(sample.site)
@@ -36,8 +36,8 @@ test "with a setup fee, each command prints what the model does" (seed: u64) wit
 }
 
 test "prices change no range, no breach and no refusal" (seed: u64) with scenarios {
-  free = tight_sites.draw(seed, is_priced: false)
-  priced = tight_sites.draw(seed, is_priced: true).site
+  free = model_sites.draw(seed, is_priced: false)
+  priced = model_sites.draw(seed, is_priced: true).site
   kinds: List<Str> = ["low", "high", "below", "above"]
   with_tool(() => {
     expect run_on("ranges", priced) == run_on("ranges", free.site)

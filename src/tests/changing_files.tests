@@ -7,7 +7,7 @@ import server/scenarios { CommandResult, main_host, run_command }
 import ./commands { blocked_site, refused, wall_site }
 import ../main { with_tool }
 import ./model
-import ./tight_sites
+import ./model_sites
 
 // What a file holds, and when it was last modified, in seconds.
 data Version { bytes: List<u8>, modified: Int = 0 }
@@ -56,7 +56,7 @@ fn refused_as_changed() -> CommandResult {
 
 test "no answer comes from a file whose size or time changes as it's read" (seed: u64, lost: u8)
     with scenarios {
-  sample = tight_sites.draw(seed, is_priced: true)
+  sample = model_sites.draw(seed, is_priced: true)
   (arguments, text, input) = each(
     ("solve f.txt", sample.site, ""),
     ("ranges f.txt", sample.site, ""),

@@ -5,15 +5,15 @@ import ../main { with_tool }
 import ../units { Fee }
 import ./commands { printed, run_on }
 import ./model
-import ./sample_sites { Metres, Pieces, Pin, site_text }
+import ./feasible_sites { Metres, Sections, Pin, site_text }
 
-test "P6: check passes what solve prints, with no excess" (pieces: Pieces, setup_fee: Fee?)
+test "P6: check passes what solve prints, with no excess" (sections: Sections, setup_fee: Fee?)
     with scenarios {
   setup_line = setup_fee.map(fee => "setup {decimal.text(fee, 2)}\n") else ""
   with_tool(() => {
-    solved = run_on("solve", setup_line + site_text(pieces))
+    solved = run_on("solve", setup_line + site_text(sections))
     expect solved.exit_code == 0
-    is_priced = pieces[1..].any(piece => piece.is_wall and piece.quote is not none)
+    is_priced = sections[1..].any(section => section.is_wall and section.price is not none)
     line_count = (if is_priced { 5 } else { 4 }) + (if setup_fee is none { 0 } else { 1 })
     totals = solved.stdout.lines().last_items(line_count).join("\n")
     expect run_command("check s.txt -", input: solved.stdout)
@@ -30,33 +30,33 @@ fn ends_in(text: Str, station: Int) -> List<Int?> {
 }
 
 // Pins a station at `level`, in millimetres, and expects a plan that puts it there.
-fn expect_built_at(level: Int, station: Int, pieces: Pieces) {
-  site = site_text(pieces, Pin { station, level })
+fn expect_built_at(level: Int, station: Int, sections: Sections) {
+  site = site_text(sections, Pin { station, level })
   solved = run_on("solve", site)
   expect model.refusal(site) is none
   expect solved.exit_code == 0
   expect solved.stdout.contains("station s{station} {decimal.text(level / 10, 2)} ")
 }
 
-test "P7: both ends of a range can be built, and nothing beyond them" (pieces: Pieces, pick: u8)
+test "P7: both ends of a range can be built, and nothing beyond them" (sections: Sections, pick: u8)
     with scenarios {
-  station = Int(pick) % pieces.size
-  site = site_text(pieces)
+  station = Int(pick) % sections.size
+  site = site_text(sections)
   with_tool(() => {
     range = ends_in(run_on("ranges", site).stdout, station)
     unbounded =
-      ends_in(run_on("ranges", site_text(pieces, Pin { station, level: none })).stdout, station)
+      ends_in(run_on("ranges", site_text(sections, Pin { station, level: none })).stdout, station)
     for side, outward in [-10, 10] {
       end = range[side] else panic("a range has two ends")
-      expect_built_at(end, station, pieces)
+      expect_built_at(end, station, sections)
 
       // Pinning replaces the station's own bound, so it frees an end that only that bound held.
       is_at_own_bound = ends_in(site, station)[side] is some(bound) and (bound - end).abs() < 10
       is_freed = is_at_own_bound and unbounded[side] != end
       if is_freed {
-        expect_built_at(end + outward, station, pieces)
+        expect_built_at(end + outward, station, sections)
       } else {
-        beyond = site_text(pieces, Pin { station, level: end + outward })
+        beyond = site_text(sections, Pin { station, level: end + outward })
         expect model.refusal(beyond) == run_on("solve", beyond)
       }
     }

@@ -1,12 +1,13 @@
-// Draws sites whose limits lie within a few centimetres of a hidden plan, so that the model can try
-// every plan. Some limits shut that plan out, so a site may be blocked at any station.
+// Draws sites for comparing with the model. Their limits lie within a few centimetres of a hidden
+// plan, so the model can try every plan. Some limits shut that plan out, so a site may be blocked
+// at any station. For wide sites that are always feasible, use feasible_sites.tests.
 import decimal
 import random { Rng }
 import ./commands { lines_starting }
 import ./model
 
 // The texts of a site and of a plan for it, which is the hidden plan or has a few stations moved.
-pub data Sample { site: Text, plan: Text }
+pub data SiteAndPlan { site: Text, plan: Text }
 
 const names: List<Text> = ["a", "A", "b2", "-", "7", "wall", "Top_terrace-20-bytes"]
 
@@ -15,7 +16,7 @@ const ignored_keywords: List<Text> = [
 ]
 
 // A seed gives the same limits and the same plan, with prices or without.
-pub fn draw(seed: u64, is_priced: Bool) -> Sample {
+pub fn draw(seed: u64, is_priced: Bool) -> SiteAndPlan {
   var price_rng = random.new(~seed)
   var rng = random.new(seed), lines = List<List<Text>>(), plan = List<List<Text>>()
 
@@ -41,7 +42,7 @@ pub fn draw(seed: u64, is_priced: Bool) -> Sample {
   }
 
   rng.shuffle(edit plan)
-  Sample { site: file_text(edit rng, lines), plan: file_text(edit rng, plan) }
+  SiteAndPlan { site: file_text(edit rng, lines), plan: file_text(edit rng, plan) }
 }
 
 // A line to put in front of a site.
@@ -52,7 +53,7 @@ pub fn setup_line(seed: u64) -> Text {
 
 // A gentle slope with cheap walls, most of which may have no height. A setup fee often changes its
 // best plan, which it hardly ever does for a site from `draw`.
-pub fn draw_gentle(seed: u64) -> Sample {
+pub fn draw_gentle(seed: u64) -> SiteAndPlan {
   var rng = random.new(seed), site = "", plan = "", elevation = 0
   for at in 0..rng.between(2, 5) {
     if at > 0 {
@@ -68,7 +69,7 @@ pub fn draw_gentle(seed: u64) -> Sample {
     plan.add("station s{at} {ground}\n")
   }
 
-  Sample { site, plan }
+  SiteAndPlan { site, plan }
 }
 
 fn moved(edit rng: Rng, elevation: Int) -> Int {
