@@ -56,12 +56,12 @@ fn refused_as_changed() -> CommandResult {
 
 test "no answer comes from a file whose size or time changes as it's read" (seed: u64, lost: u8)
     with scenarios {
-  sample = model_sites.draw(seed, is_priced: true)
+  drawn = model_sites.draw(seed, :priced)
   (arguments, text, input) = each(
-    ("solve f.txt", sample.site, ""),
-    ("ranges f.txt", sample.site, ""),
-    ("check f.txt -", sample.site, sample.plan),
-    ("check - f.txt", sample.plan, sample.site),
+    ("solve f.txt", drawn.site, ""),
+    ("ranges f.txt", drawn.site, ""),
+    ("check f.txt -", drawn.site, drawn.plan),
+    ("check - f.txt", drawn.plan, drawn.site),
   )
 
   // The short one may end in the middle of a line, as a file that's still being written does.

@@ -34,8 +34,9 @@ pub type Sections = List<Section> where 1 <= it.size <= 12
 // Sets LOW and HIGH of one station both to `level`, in millimetres, or to `-` if that's none.
 pub data Pin { station: Int, level: Int? }
 
-pub fn site_text(sections: [Section], pin: Pin? = none) -> Text {
+pub fn site_text(sections: [Section], pin: Pin? = none, setup_fee: Fee? = none) -> Text {
   var text = "", level = 0
+  if setup_fee is some(fee) { text.add("setup {Hundredths.units(fee)}\n") }
   for at, section in sections {
     if at > 0 {
       rise = 10 * if section.is_wall { section.rise.abs() } else { section.rise }

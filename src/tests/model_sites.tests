@@ -15,9 +15,32 @@ const ignored_keywords: List<Text> = [
   "grade", "wall", "cut", "fill", "net", "walls", "setup", "cost",
 ]
 
-// A seed gives the same limits and the same plan, with prices or without.
-pub fn draw(seed: u64, is_priced: Bool) -> SiteAndPlan {
-  var price_rng = random.new(~seed)
+pub type Kind =
+  | unpriced  // Limits of every sort, with numbers and blanks in every spelling.
+  | priced    // The same, with a price on most walls.
+  | gentle    // Cheap walls that may have no height, so that a setup fee often changes the plan.
+
+// A seed gives the same limits and the same plan, priced or unpriced, and with a fee or without.
+pub fn draw(seed: u64, kind: Kind, has_setup_fee: Bool = false) -> SiteAndPlan {
+  drawn = match kind {
+    :unpriced => draw_varied(seed, is_priced: false)
+    :priced => draw_varied(seed, is_priced: true)
+    :gentle => draw_gentle(seed)
+  }
+
+  if not has_setup_fee { return drawn }
+  var rng = rng_for_setup_fee(seed)
+  SiteAndPlan { ..drawn, site: "setup {amount(edit rng, 100_000_000, 2)}\n{drawn.site}" }
+}
+
+// Prices and the setup fee have random numbers of their own, so that drawing them doesn't shift
+// those of the limits. All that matters about these seeds is that they differ from `seed`.
+fn rng_for_prices(seed: u64) -> Rng { random.new(~seed) }
+
+fn rng_for_setup_fee(seed: u64) -> Rng { random.new(seed +% 1) }
+
+fn draw_varied(seed: u64, is_priced: Bool) -> SiteAndPlan {
+  var price_rng = rng_for_prices(seed)
   var rng = random.new(seed), lines = List<List<Text>>(), plan = List<List<Text>>()
 
   // Half of the sites start near zero, where signs change.
@@ -45,15 +68,7 @@ pub fn draw(seed: u64, is_priced: Bool) -> SiteAndPlan {
   SiteAndPlan { site: file_text(edit rng, lines), plan: file_text(edit rng, plan) }
 }
 
-// A line to put in front of a site.
-pub fn setup_line(seed: u64) -> Text {
-  var rng = random.new(seed +% 1)
-  "setup {amount(edit rng, 100_000_000, 2)}\n"
-}
-
-// A gentle slope with cheap walls, most of which may have no height. A setup fee often changes its
-// best plan, which it hardly ever does for a site from `draw`.
-pub fn draw_gentle(seed: u64) -> SiteAndPlan {
+fn draw_gentle(seed: u64) -> SiteAndPlan {
   var rng = random.new(seed), site = "", plan = "", elevation = 0
   for at in 0..rng.between(2, 5) {
     if at > 0 {
@@ -183,7 +198,7 @@ fn file_text(edit rng: Rng, lines: [List<Text>]) -> Text {
 test "the drawn sites are often feasible, and are blocked at every position" {
   var feasible = 0, blocked_at = Set<Int>()
   for seed in 0..300 {
-    site = draw(u64(seed), is_priced: false).site
+    site = draw(u64(seed), :unpriced).site
     answer = model.ranges(site)
     if answer.stdout.lines().size >= 3 { feasible += 1 }
     if answer.stderr.words().last() is some(name) {
@@ -199,8 +214,8 @@ test "the drawn sites are often feasible, and are blocked at every position" {
 test "the drawn prices often change the best plan" {
   var changed = 0
   for seed in 0..300 {
-    plans = [false, true].map(is_priced => {
-      lines_starting(["station"], model.solve(draw(u64(seed), is_priced).site).stdout)
+    plans = [Kind.unpriced, :priced].map(kind => {
+      lines_starting(["station"], model.solve(draw(u64(seed), kind).site).stdout)
     })
 
     if plans[0] != plans[1] { changed += 1 }
@@ -212,9 +227,8 @@ test "the drawn prices often change the best plan" {
 test "the drawn setup fees often change the best plan, and are often paid" {
   var changed = 0, paid = 0
   for seed in 0..300 {
-    site = draw_gentle(u64(seed)).site
-    without = model.solve(site).stdout
-    with_fee = model.solve(setup_line(u64(seed)) + site).stdout
+    without = model.solve(draw(u64(seed), :gentle).site).stdout
+    with_fee = model.solve(draw(u64(seed), :gentle, has_setup_fee: true).site).stdout
     if lines_starting(["station"], with_fee) != lines_starting(["station"], without) {
       changed += 1
     } else if lines_starting(["cost"], with_fee) != lines_starting(["cost"], without) {
@@ -229,7 +243,7 @@ test "the drawn setup fees often change the best plan, and are often paid" {
 test "the drawn plans often have an excess, and make every kind of breach" {
   var with_excess = 0, later_breaches = Set<Text>()
   for seed in 0..300 {
-    sample = draw(u64(seed), is_priced: false)
+    sample = draw(u64(seed), :unpriced)
     answer = model.check_plan(sample.site, sample.plan)
     if answer.exit_code == 0 and not answer.stdout.contains("excess 0.000000") { with_excess += 1 }
     for line in answer.stdout.lines()[2..] { later_breaches.add(line.cut(' ').0) }

@@ -9,9 +9,8 @@ import ./feasible_sites { Metres, Sections, Pin, site_text }
 
 test "P6: check passes what solve prints, with no excess" (sections: Sections, setup_fee: Fee?)
     with scenarios {
-  setup_line = setup_fee.map(fee => "setup {decimal.text(fee, 2)}\n") else ""
   with_tool(() => {
-    solved = run_on("solve", setup_line + site_text(sections))
+    solved = run_on("solve", site_text(sections, setup_fee: setup_fee))
     expect solved.exit_code == 0
     is_priced = sections[1..].any(section => section.is_wall and section.price is not none)
     line_count = (if is_priced { 5 } else { 4 }) + (if setup_fee is none { 0 } else { 1 })
