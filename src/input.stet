@@ -5,8 +5,9 @@ import ./chain { Centimetres }
 import ./failure { Failure }
 import ./fields { Fault }
 import ./lines { Field, Line, Splitter }
-import ./plan { PlanReader }
-import ./site { Site, SiteReader }
+import ./plan_reader { PlanReader }
+import ./site { Site }
+import ./site_reader { SiteReader }
 
 pub fn is_standard_input(file: Str) -> Bool { file == "-" }
 

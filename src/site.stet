@@ -1,15 +1,8 @@
-// Reads a site file. The checks on a line are in the order that R12 gives.
+// A site, as its file describes it.
 import ./chain { Span }
 import ./earthwork { Station }
-import ./fields { Fault, out_of_range, read_name, read_number }
-import ./line_rules
-import ./lines { Field }
-import ./rounding
-import ./units { Area, Fee, Height, Length, Level, Rate, Run, Slope, Weight }
-import ./walls { Band, Price, no_price }
-
-const max_stations = 500
-const max_wall_values = 15
+import ./units { Fee }
+import ./walls { Price }
 
 pub type LinkKind = grade | wall
 
@@ -30,255 +23,3 @@ pub data Site {
 pub fn Site.windows(self) -> List<Span> { @stations.map(station => station.window) }
 
 pub fn Site.has_prices(self) -> Bool { @prices.any(price => price.is_given()) }
-
-pub type SiteReader {
-  names: List<Text> = [],
-  stations: List<Station> = [],
-  link_kinds: List<LinkKind> = [],
-  links: List<Span> = [],
-  prices: List<Price> = [],
-  setup_fee: Fee? = none,
-}
-  claim @names.size == @stations.size, @link_kinds.size == @links.size, @prices.size == @links.size
-  claim @links.size <= @stations.size <= @links.size + 1
-  claim @stations.size <= 500
-  claim every i in 0..@names.size {
-    every j in 0..i { @names[j] != @names[i] }
-  }
-
-pub fn SiteReader.new() -> SiteReader {
-  claim result.setup_fee is none
-
-  SiteReader {}
-}
-
-pub fn SiteReader.add_line(edit self, keyword: [u8], values: [Field]) {
-  spec first_fault =
-    line_rules.site_line_fault(old @names, old @links.size, old @setup_fee, keyword, values)
-  claim succeeds == (first_fault is none)
-  claim if fails Fault(fault) { fault.kind == first_fault }
-
-  // A line adds just what it says, and leaves the earlier ones alone.
-  claim if succeeds and keyword == "station" {
-    @names.last() is some(name)
-      and @stations.last() is some(station)
-      and name.bytes == values[0]
-      and line_rules.describes_station(values, station)
-      and @names == old @names + [name]
-      and @stations == old @stations + [station]
-      and @links == old @links
-      and @link_kinds == old @link_kinds
-      and @prices == old @prices
-      and @setup_fee == old @setup_fee
-  }
-
-  claim if succeeds and (keyword == "grade" or keyword == "wall") {
-    @link_kinds.last() is some(kind)
-      and @links.last() is some(rises)
-      and @prices.last() is some(price)
-      and match kind {
-        :grade => keyword == "grade" and line_rules.describes_grade(values, rises, price)
-        :wall => keyword == "wall" and line_rules.describes_wall(values, rises, price)
-      }
-      and @link_kinds == old @link_kinds + [kind]
-      and @links == old @links + [rises]
-      and @prices == old @prices + [price]
-      and @names == old @names
-      and @stations == old @stations
-      and @setup_fee == old @setup_fee
-  }
-
-  claim if succeeds and keyword == "setup" {
-    @setup_fee is some(fee)
-      and line_rules.describes_setup(values, fee)
-      and identical(self, SiteReader { ..old self, setup_fee: fee })
-  }
-
-  claim never panics
-
-  if keyword == "station" {
-    @add_station(values)
-  } else if keyword == "grade" {
-    @add_link(:grade, values)
-  } else if keyword == "wall" {
-    @add_link(:wall, values)
-  } else if keyword == "setup" {
-    @add_setup(values)
-  } else {
-    fail Fault(:malformed, "expected setup, station, grade or wall")
-  }
-}
-
-pub fn SiteReader.finish(take self) -> Site {
-  claim succeeds == (@stations.size == @links.size + 1)
-  claim if fails Fault(fault) { fault.kind == :missing }
-  claim if succeeds {
-    result == Site {
-      names: @names,
-      stations: @stations,
-      link_kinds: @link_kinds,
-      links: @links,
-      prices: @prices,
-      setup_fee: @setup_fee,
-    }
-  }
-
-  if @stations.is_empty() { fail Fault(:missing, "the site has no station") }
-  if @needs_station() { fail Fault(:missing, "the site ends in a link") }
-  Site {
-    names: @names,
-    stations: @stations,
-    link_kinds: @link_kinds,
-    links: @links,
-    prices: @prices,
-    setup_fee: @setup_fee,
-  }
-}
-
-fn SiteReader.needs_station(self) -> Bool { @stations.size == @links.size }
-
-fn SiteReader.add_setup(edit self, values: [Field]) {
-  if not @stations.is_empty() {
-    fail Fault(:malformed, "setup must come before the first station")
-  }
-
-  if @setup_fee is not none { fail Fault(:malformed, "setup is repeated") }
-  check_count(values, 1)
-  @setup_fee = read_fee(values[0])
-}
-
-fn SiteReader.add_station(edit self, values: [Field]) {
-  if not @needs_station() { fail Fault(:malformed, "expected a grade or a wall") }
-  check_count(values, if values.size <= 5 { 5 } else { 7 })
-  name = read_name(values[0])
-  area = Area.of(read_number(values[1], "AREA", 1)) else fail out_of_range("AREA")
-  ground = read_level(values[2], "GROUND")
-  cut_weight = read_weight(values[3], "CUT")
-  fill_weight = read_weight(values[4], "FILL")
-  window = read_window(ground, values[5..])
-  if @names.has(name) { fail Fault(:malformed, "station {name} is repeated") }
-  if @stations.size == max_stations { fail Fault(:limit, "more than {max_stations} stations") }
-
-  @names.push(name)
-  @stations.push(Station { ground, area, cut_weight, fill_weight, window })
-}
-
-fn SiteReader.add_link(edit self, kind: LinkKind, values: [Field]) {
-  if @needs_station() { fail Fault(:malformed, "expected a station") }
-  (rises, price) = match kind {
-    :grade => (read_grade(values), no_price)
-    :wall => read_wall(values)
-  }
-
-  @link_kinds.push(kind)
-  @links.push(rises)
-  @prices.push(price)
-}
-
-// `bounds` is LOW and HIGH, or is empty.
-fn read_window(ground: Level, bounds: [Field]) -> Span {
-  if bounds.is_empty() { return rounding.window(ground, none, none) }
-  low = read_bound(bounds[0], "LOW")
-  high = read_bound(bounds[1], "HIGH")
-  if low is some(least) and high is some(greatest) and least > greatest {
-    fail Fault(:malformed, "LOW is above HIGH")
-  }
-
-  rounding.window(ground, low, high)
-}
-
-fn read_grade(values: [Field]) -> Span {
-  check_count(values, 3)
-  run = Run.of(read_number(values[0], "RUN", 3)) else fail out_of_range("RUN")
-  least = read_slope(values[1], "MIN")
-  greatest = read_slope(values[2], "MAX")
-  check_order(least, greatest)
-  rounding.grade_rises(run, least, greatest)
-}
-
-fn read_wall(values: [Field]) -> (Span, Price) {
-  claim succeeds == (line_rules.wall_fault(values) is none)
-  claim if fails Fault(fault) { fault.kind == line_rules.wall_fault(values) }
-  claim if succeeds { line_rules.describes_wall(values, result.0, result.1) }
-
-  check_count(values, if values.size is 2 | 6 | 9 | 12 { values.size } else { max_wall_values })
-  least = read_height(values[0], "MIN")
-  greatest = read_height(values[1], "MAX")
-  price = read_price(values[2..])
-  check_order(least, greatest)
-  for at in 1..price.bands.size {
-    if price.bands[at].over <= price.bands[at - 1].over {
-      fail Fault(:malformed, "OVER isn't above the one before")
-    }
-  }
-
-  (rounding.wall_rises(least, greatest), price)
-}
-
-// `quote` is LENGTH and three values for each band, or is empty.
-fn read_price(quote: [Field]) -> Price {
-  require quote.size is 0 | 4 | 7 | 10 | 13
-  claim succeeds == (line_rules.price_fault(quote) is none)
-  claim if fails Fault(fault) { fault.kind == line_rules.price_fault(quote) }
-  claim if succeeds { line_rules.describes_price(quote, result) }
-
-  if quote.is_empty() { return no_price }
-  length = Length.of(read_number(quote[0], "LENGTH", 2)) else fail out_of_range("LENGTH")
-  var bands = List<Band>()
-  for at in 0..quote.size / 3 {
-    invariant bands.size == at, line_rules.bands_fault(quote, at) is none
-    invariant every i, band in bands {
-      line_rules.describes_band(quote[3 * i + 1..3 * i + 4], band)
-    }
-
-    proof line_rules.first_fault_stays(quote, at + 1, quote.size / 3)
-    bands.push(read_band(quote[3 * at + 1..3 * at + 4]))
-  }
-
-  Price { length, bands }
-}
-
-fn read_band(values: [Field]) -> Band {
-  require values.size == 3
-  claim succeeds == (line_rules.band_fault(values) is none)
-  claim if fails Fault(fault) { fault.kind == line_rules.band_fault(values) }
-  claim if succeeds { line_rules.describes_band(values, result) }
-
-  over = read_height(values[0], "OVER")
-  rate = Rate.of(read_number(values[1], "RATE", 2)) else fail out_of_range("RATE")
-  fee = read_fee(values[2])
-  Band { over, rate, fee }
-}
-
-fn check_count(values: [Field], count: Int) {
-  if values.size < count { fail Fault(:missing, "too few fields") }
-  if values.size > count { fail Fault(:malformed, "too many fields") }
-}
-
-fn check_order(least: Int, greatest: Int) {
-  if least > greatest { fail Fault(:malformed, "MIN is above MAX") }
-}
-
-fn read_bound(field: [u8], label: Str) -> Level? {
-  if field == "-" { none } else { read_level(field, label) }
-}
-
-fn read_level(field: [u8], label: Str) -> Level {
-  Level.of(read_number(field, label, 3)) else fail out_of_range(label)
-}
-
-fn read_weight(field: [u8], label: Str) -> Weight {
-  Weight.of(read_number(field, label, 2)) else fail out_of_range(label)
-}
-
-fn read_slope(field: [u8], label: Str) -> Slope {
-  Slope.of(read_number(field, label, 2)) else fail out_of_range(label)
-}
-
-fn read_height(field: [u8], label: Str) -> Height {
-  Height.of(read_number(field, label, 3)) else fail out_of_range(label)
-}
-
-fn read_fee(field: [u8]) -> Fee {
-  Fee.of(read_number(field, "FEE", 2)) else fail out_of_range("FEE")
-}
