@@ -1,25 +1,21 @@
 // Adds up a plan's earthwork, its walls and the wall crew's setup fee (R6, R13, R14).
 import ./chain { Centimetres }
 import ./earthwork { Station, plan_cut, plan_earthwork, plan_fill }
+import ./site { Link }
 import ./units { Fee }
-import ./walls { Price, wall_cost }
+import ./walls { wall_cost }
 
 // Volumes are in ten-thousandths of a cubic metre, and costs are in millionths. `cost` includes
 // `walls` and `setup`. A plan that's far outside its windows can cost more than 64 bits hold.
 pub data Totals { cut: i128, fill: i128, walls: i128, setup: i128, cost: i128 }
 
-pub fn totals(
-  stations: [Station],
-  prices: [Price],
-  setup_fee: Fee?,
-  plan: [Centimetres],
-) -> Totals {
-  require plan.size == stations.size, stations.size == prices.size + 1
+pub fn totals(stations: [Station], links: [Link], setup_fee: Fee?, plan: [Centimetres]) -> Totals {
+  require plan.size == stations.size, stations.size == links.size + 1
   claim result.cut == plan_cut(stations, plan)
   claim result.fill == plan_fill(stations, plan)
-  claim result.walls == plan_walls(prices, plan)
-  claim result.setup == plan_setup(prices, setup_fee, plan)
-  claim result.cost == plan_cost(stations, prices, setup_fee, plan)
+  claim result.walls == plan_walls(links, plan)
+  claim result.setup == plan_setup(links, setup_fee, plan)
+  claim result.cost == plan_cost(stations, links, setup_fee, plan)
   claim result.cut >= 0, result.fill >= 0, result.cost >= result.walls >= 0
 
   // Nobody pays the fee twice, and no bill that charges for a wall leaves it out.
@@ -37,50 +33,50 @@ pub fn totals(
   }
 
   prove sums.cost == plan_earthwork(stations, plan)
-  for front, price in prices {
-    invariant if sums.walls > 0 { is_setup_due(prices, plan) }
+  for front, link in links {
+    invariant if sums.walls > 0 { is_setup_due(links, plan) }
 
-    sums.walls += price.cost_at(plan[front + 1] - plan[front])
+    sums.walls += link.price.cost_at(plan[front + 1] - plan[front])
   }
 
-  if setup_fee is some(fee) and needs_crew(prices, plan) { sums.setup = 10_000 * fee }
+  if setup_fee is some(fee) and needs_crew(links, plan) { sums.setup = 10_000 * fee }
   sums.cost += sums.walls + sums.setup
   sums
 }
 
-fn needs_crew(prices: [Price], plan: [Centimetres]) -> Bool {
-  require plan.size == prices.size + 1
-  claim result == is_setup_due(prices, plan)
+fn needs_crew(links: [Link], plan: [Centimetres]) -> Bool {
+  require plan.size == links.size + 1
+  claim result == is_setup_due(links, plan)
 
-  for front, price in prices {
-    if price.is_given() and plan[front + 1] > plan[front] { return true }
+  for front, link in links {
+    if link.price.is_given() and plan[front + 1] > plan[front] { return true }
   }
 
   false
 }
 
-pub spec fn plan_walls(prices: [Price], plan: [Int]) -> Int {
-  require plan.size == prices.size + 1
+pub spec fn plan_walls(links: [Link], plan: [Int]) -> Int {
+  require plan.size == links.size + 1
 
-  range_list(0, prices.size).sum(i => wall_cost(prices[i], plan[i + 1] - plan[i]))
+  range_list(0, links.size).sum(i => wall_cost(links[i].price, plan[i + 1] - plan[i]))
 }
 
 // R14
-pub spec fn is_setup_due(prices: [Price], plan: [Int]) -> Bool {
-  require plan.size == prices.size + 1
+pub spec fn is_setup_due(links: [Link], plan: [Int]) -> Bool {
+  require plan.size == links.size + 1
 
-  any i in 0..prices.size { prices[i].bands.size > 0 and plan[i + 1] - plan[i] > 0 }
+  any i in 0..links.size { links[i].price.bands.size > 0 and plan[i + 1] - plan[i] > 0 }
 }
 
-pub spec fn plan_setup(prices: [Price], setup_fee: Fee?, plan: [Int]) -> Int {
-  require plan.size == prices.size + 1
+pub spec fn plan_setup(links: [Link], setup_fee: Fee?, plan: [Int]) -> Int {
+  require plan.size == links.size + 1
 
   fee = setup_fee else return 0
-  if is_setup_due(prices, plan) { fee * 10_000 } else { 0 }
+  if is_setup_due(links, plan) { fee * 10_000 } else { 0 }
 }
 
-pub spec fn plan_cost(stations: [Station], prices: [Price], setup_fee: Fee?, plan: [Int]) -> Int {
-  require plan.size == stations.size, stations.size == prices.size + 1
+pub spec fn plan_cost(stations: [Station], links: [Link], setup_fee: Fee?, plan: [Int]) -> Int {
+  require plan.size == stations.size, stations.size == links.size + 1
 
-  plan_earthwork(stations, plan) + plan_walls(prices, plan) + plan_setup(prices, setup_fee, plan)
+  plan_earthwork(stations, plan) + plan_walls(links, plan) + plan_setup(links, setup_fee, plan)
 }

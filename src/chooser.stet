@@ -12,28 +12,24 @@ import ./chain { Centimetres, Span, is_feasible }
 import ./crossing { Cost, Crossing, are_best_below, cost_across }
 import ./earthwork { Station, station_cost }
 import ./reach { ends_are_feasible }
+import ./site { Link }
 import ./sliding
 import ./units { Fee }
-import ./walls { Price, wall_cost }
+import ./walls { wall_cost }
 
-pub fn choose(
-  stations: [Station],
-  links: [Span],
-  prices: [Price],
-  setup_fee: Fee?,
-) -> List<Centimetres>? {
-  require stations.size == links.size + 1, prices.size == links.size
+pub fn choose(stations: [Station], links: [Link], setup_fee: Fee?) -> List<Centimetres>? {
+  require stations.size == links.size + 1
 
   // P1
   claim (result is not none)
-    == any plan: List<Int> { is_feasible(windows_of(stations), links, plan) }
-  claim if result is some(chosen) { is_feasible(windows_of(stations), links, chosen) }
+    == any plan: List<Int> { is_feasible(windows_of(stations), rises_of(links), plan) }
+  claim if result is some(chosen) { is_feasible(windows_of(stations), rises_of(links), chosen) }
 
   // P2
   claim if result is some(chosen) {
     every other: List<Int> {
-      if is_feasible(windows_of(stations), links, other) {
-        not beats(stations, prices, setup_fee, other, chosen)
+      if is_feasible(windows_of(stations), rises_of(links), other) {
+        not beats(stations, links, setup_fee, other, chosen)
       }
     }
   }
@@ -41,41 +37,39 @@ pub fn choose(
   claim never panics
   claim terminates
 
-  best = try choose_without_setup(stations, links, prices)
-  best_totals = bill.totals(stations, prices, setup_fee, best)
+  best = try choose_without_setup(stations, links)
+  best_totals = bill.totals(stations, links, setup_fee, best)
   if best_totals.setup == 0 { return best }
 
   // Every plan that needs the crew pays the same fee, so only one that doesn't can do better.
-  crewless = choose_without_setup(stations, crewless_links(links, prices), prices) else return best
-  crewless_cost = bill.totals(stations, prices, setup_fee, crewless).cost
+  crewless = choose_without_setup(stations, crewless_links(links)) else return best
+  crewless_cost = bill.totals(stations, links, setup_fee, crewless).cost
   if (crewless_cost, crewless) < (best_totals.cost, best) { crewless } else { best }
 }
 
-// The rises that each link allows, if no priced wall may have any height.
-fn crewless_links(links: [Span], prices: [Price]) -> List<Span> {
-  require prices.size == links.size
-
-  List.filled_by(links.size, at => {
-    link = links[at]
-    if prices[at].is_given() { Span { ..link, greatest: min(link.greatest, 0) } } else { link }
+// The same links, if no priced wall may have any height.
+fn crewless_links(links: [Link]) -> List<Link> {
+  links.map(link => {
+    greatest = if link.price.is_given() { min(link.rises.greatest, 0) } else { link.rises.greatest }
+    Link { ..link, rises: Span { ..link.rises, greatest } }
   })
 }
 
-fn choose_without_setup(stations: [Station], links: [Span], prices: [Price]) -> List<Centimetres>? {
-  require stations.size == links.size + 1, prices.size == links.size
+fn choose_without_setup(stations: [Station], links: [Link]) -> List<Centimetres>? {
+  require stations.size == links.size + 1
   claim (result is not none)
-    == any plan: List<Int> { is_feasible(windows_of(stations), links, plan) }
-  claim if result is some(chosen) { is_unbeaten(stations, links, prices, none, chosen) }
+    == any plan: List<Int> { is_feasible(windows_of(stations), rises_of(links), plan) }
+  claim if result is some(chosen) { is_unbeaten(stations, links, none, chosen) }
   claim never panics
   claim terminates
 
-  ranges = try reach.ranges(stations.map(station => station.window), links)
-  problem = Problem { stations, links, prices, ranges }
+  ranges = try reach.ranges(stations.map(station => station.window), links.map(link => link.rises))
+  problem = Problem { stations, links, ranges }
   tables = problem.tables()
   chosen = problem.follow(tables)
   prove every other: List<Int> {
-    if is_feasible(windows_of(stations), links, other) {
-      not beats(stations, prices, none, other, chosen)
+    if is_feasible(windows_of(stations), rises_of(links), other) {
+      not beats(stations, links, none, other, chosen)
     }
   } by {
     nothing_beats_following(problem, tables, chosen, other)
@@ -85,36 +79,32 @@ fn choose_without_setup(stations: [Station], links: [Span], prices: [Price]) -> 
 }
 
 // Whether `plan` is feasible, and no feasible plan beats it.
-spec fn is_unbeaten(
-  stations: [Station],
-  links: [Span],
-  prices: [Price],
-  setup_fee: Fee?,
-  plan: [Int],
-) -> Bool {
-  require stations.size == prices.size + 1
+spec fn is_unbeaten(stations: [Station], links: [Link], setup_fee: Fee?, plan: [Int]) -> Bool {
+  require stations.size == links.size + 1
 
-  is_feasible(windows_of(stations), links, plan) and every other: List<Int> {
-    if is_feasible(windows_of(stations), links, other) {
-      not beats(stations, prices, setup_fee, other, plan)
+  is_feasible(windows_of(stations), rises_of(links), plan) and every other: List<Int> {
+    if is_feasible(windows_of(stations), rises_of(links), other) {
+      not beats(stations, links, setup_fee, other, plan)
     }
   }
 }
 
 pub spec fn windows_of(stations: [Station]) -> [Span] { stations.map(station => station.window) }
 
+pub spec fn rises_of(links: [Link]) -> [Span] { links.map(link => link.rises) }
+
 // Whether `plan` costs less than `other`, or costs the same and is lower where they first differ.
 pub spec fn beats(
   stations: [Station],
-  prices: [Price],
+  links: [Link],
   setup_fee: Fee?,
   plan: [Int],
   other: [Int],
 ) -> Bool {
-  require plan.size == stations.size, other.size == stations.size, stations.size == prices.size + 1
+  require plan.size == stations.size, other.size == stations.size, stations.size == links.size + 1
 
   saving =
-    plan_cost(stations, prices, setup_fee, other) - plan_cost(stations, prices, setup_fee, plan)
+    plan_cost(stations, links, setup_fee, other) - plan_cost(stations, links, setup_fee, plan)
   saving > 0 or (saving == 0 and any at in 0..plan.size { is_first_lower_at(at, plan, other) })
 }
 
@@ -125,8 +115,8 @@ spec fn is_first_lower_at(at: Int, plan: [Int], other: [Int]) -> Bool {
 }
 
 // A feasible site, with the range of each station (R10).
-type Problem { stations: [Station], links: [Span], prices: [Price], ranges: [Span] }
-  claim ends_are_feasible(windows_of(@stations), @links, @ranges), @prices.size == @links.size
+type Problem { stations: [Station], links: [Link], ranges: [Span] }
+  claim ends_are_feasible(windows_of(@stations), rises_of(@links), @ranges)
 
 // The inner lists have an item for each elevation in a station's range, lowest first.
 type Tables {
@@ -163,8 +153,8 @@ fn Problem.crossing(self, front: Int, costs: [Cost]) -> Crossing {
 
   Crossing {
     front: @ranges[front],
-    link: @links[front],
-    price: @prices[front],
+    link: @links[front].rises,
+    price: @links[front].price,
     back: @ranges[front + 1],
     costs,
   }

@@ -1,57 +1,58 @@
+import ./site { wall }
 import ./units { Area, Level }
-import ./walls { Band, no_price }
+import ./walls { Band, Price, no_price }
 
 fn station(ground: Level, area: Area) -> Station {
   Station { ground, area, cut_weight: 1, fill_weight: 1, window: Span { least: -99, greatest: 99 } }
 }
 
+const any_height = Span { least: 0, greatest: 99 }
+
+// A priced wall that costs nothing but the setup fee.
+fn free_wall(rises: Span = any_height) -> Link {
+  wall(rises, Price { length: 0, bands: [Band { over: 0, rate: 0, fee: 0 }] })
+}
+
 test "the smaller station is the one that moves" {
-  link = Span { least: 5, greatest: 6 }
-  expect choose([station(0, 1), station(0, 2)], [link], [no_price], none) == [-5, 0]
-  expect choose([station(0, 2), station(0, 1)], [link], [no_price], none) == [0, 5]
+  link = wall(Span { least: 5, greatest: 6 })
+  expect choose([station(0, 1), station(0, 2)], [link], none) == [-5, 0]
+  expect choose([station(0, 2), station(0, 1)], [link], none) == [0, 5]
 }
 
 test "ties go to the lowest plan" {
-  expect choose([station(5, 1)], [], [], none) == [0]
-  expect choose([station(0, 0)], [], [], none) == [-99]
-  expect choose(
-    [station(0, 1), station(0, 1)],
-    [Span { least: 10, greatest: 10 }],
-    [no_price],
-    none,
-  ) == [-10, 0]
+  expect choose([station(5, 1)], [], none) == [0]
+  expect choose([station(0, 0)], [], none) == [-99]
+  link = wall(Span { least: 10, greatest: 10 })
+  expect choose([station(0, 1), station(0, 1)], [link], none) == [-10, 0]
 }
 
 test "earth is moved to avoid a fee, but only if that costs less" {
   stations = [station(0, 1000), station(500, 1001)]
   (fee, plan) = each((9, [0, 50]), (10, [0, 50]), (11, [10, 50]))
   price = Price { length: 0, bands: [Band { over: 400, rate: 0, fee }] }
-  expect choose(stations, [Span { least: 0, greatest: 99 }], [price], none) == copy plan[..]
+  expect choose(stations, [wall(any_height, price)], none) == copy plan[..]
 }
-
-const free_wall = Price { length: 0, bands: [Band { over: 0, rate: 0, fee: 0 }] }
-const optional_wall = Span { least: 0, greatest: 99 }
 
 test "the walls all go if that costs less than the setup fee, and otherwise all stay" {
   stations = [station(0, 1000), station(100, 100), station(200, 100)]
   (fee, plan) = each((0, [0, 10, 20]), (2, [0, 10, 20]), (4, [0, 0, 0]))
-  expect choose(stations, [optional_wall; 2], [free_wall, free_wall], Fee(fee)) == copy plan[..]
+  expect choose(stations, [free_wall(), free_wall()], Fee(fee)) == copy plan[..]
 }
 
 test "if saving the setup fee costs just as much, the lower plan wins, with a wall or without" {
-  expect choose([station(0, 200), station(100, 100)], [optional_wall], [free_wall], 1) == [0, 0]
-  expect choose([station(0, 100), station(100, 200)], [optional_wall], [free_wall], 1) == [0, 10]
+  expect choose([station(0, 200), station(100, 100)], [free_wall()], 1) == [0, 0]
+  expect choose([station(0, 100), station(100, 200)], [free_wall()], 1) == [0, 10]
 }
 
 test "an unpriced wall can take up the height, to save the setup fee" {
   stations = [station(0, 9), station(100, 1), station(200, 9)]
-  expect choose(stations, [optional_wall; 2], [free_wall, no_price], 1) == [0, 0, 20]
+  expect choose(stations, [free_wall(), wall(any_height)], 1) == [0, 0, 20]
 }
 
 test "if one priced wall has to be built, the setup fee moves nothing" {
   stations = [station(0, 1), station(100, 1), station(200, 1)]
-  links = [optional_wall, Span { least: 1, greatest: 99 }]
-  expect choose(stations, links, [free_wall, free_wall], 100_000_000) == [0, 10, 20]
+  links = [free_wall(), free_wall(Span { least: 1, greatest: 99 })]
+  expect choose(stations, links, 100_000_000) == [0, 10, 20]
 }
 
 // A station and the link behind it, small enough that every plan can be tried.
@@ -75,8 +76,7 @@ fn SmallPrice.price(self) -> Price {
 // Every feasible plan with its cost, lowest from the front first.
 fn all_plans(
   stations: [Station],
-  links: [Span],
-  prices: [Price],
+  links: [Link],
   setup_fee: Fee?,
 ) -> List<(List<Centimetres>, Int)> {
   var plans: List<(List<Centimetres>, Int)> = [([], 0)]
@@ -84,16 +84,18 @@ fn all_plans(
     var longer = List<(List<Centimetres>, Int)>()
     for (plan, cost) in plans {
       for z in next.window.least..=next.window.greatest {
-        if at > 0 and not (links[at - 1].least <= z - plan[at - 1] <= links[at - 1].greatest) {
-          continue
+        var total = cost
+        if at > 0 {
+          link = links[at - 1]
+          rise = z - plan[at - 1]
+          if not (link.rises.least <= rise <= link.rises.greatest) { continue }
+          total += link.price.cost_at(rise)
         }
 
         cut = next.area * max(0, next.ground - 10 * z)
         fill = next.area * max(0, 10 * z - next.ground)
-        wall = if at > 0 { prices[at - 1].cost_at(z - plan[at - 1]) } else { 0 }
-        longer.push(
-          (plan + [Centimetres(z)], cost + next.cut_weight * cut + next.fill_weight * fill + wall)
-        )
+        total += next.cut_weight * cut + next.fill_weight * fill
+        longer.push((plan + [Centimetres(z)], total))
       }
     }
 
@@ -102,7 +104,7 @@ fn all_plans(
 
   for edit (plan, cost) in plans {
     has_wall =
-      List.filled_by(plan.size - 1, at => prices[at].is_given() and plan[at] < plan[at + 1])
+      List.filled_by(plan.size - 1, at => links[at].price.is_given() and plan[at] < plan[at + 1])
     if has_wall.has(true) { cost += 10_000 * (setup_fee else 0) }
   }
 
@@ -122,12 +124,12 @@ test "the choice is the first of the cheapest, when every plan is tried" (
     window: small.window.span(),
   })
 
-  links = small_stations.map(small => small.link.span())
   for prices in [List.filled(4, no_price), small_prices.map(small => small.price())] {
+    links = List.filled_by(4, at => wall(small_stations[at].link.span(), prices[at]))
     for count in 1..=small_stations.size {
       for setup_fee in [none, Fee.of(fee)] {
-        plans = all_plans(stations[..count], links, prices, setup_fee)
-        expect choose(stations[..count], links[..count - 1], prices[..count - 1], setup_fee)
+        plans = all_plans(stations[..count], links, setup_fee)
+        expect choose(stations[..count], links[..count - 1], setup_fee)
           == plans.min_by(plan => plan.1).map(plan => copy plan.0)
       }
     }

@@ -26,15 +26,15 @@ pub spec fn link_before(site: Site, plan: [Int], at: Int) -> [u8] {
   require plan.size == site.stations.size, 0 <= at < plan.size
 
   if at == 0 { return [] }
-  keyword = match site.link_kinds[at - 1] {
+  link = site.links[at - 1]
+  keyword = match link.kind {
     :grade => "grade"
     :wall => "wall"
   }
 
   rise = plan[at] - plan[at - 1]
-  price = site.prices[at - 1]
-  if price.bands.size == 0 { return line(keyword, numeral(rise, 2)) }
-  line(keyword, numeral(rise, 2) + " ".bytes + numeral(wall_cost(price, rise), 6))
+  if link.price.bands.size == 0 { return line(keyword, numeral(rise, 2)) }
+  line(keyword, numeral(rise, 2) + " ".bytes + numeral(wall_cost(link.price, rise), 6))
 }
 
 pub spec fn station_at(site: Site, plan: [Int], at: Int) -> [u8] {
@@ -76,14 +76,14 @@ pub spec fn totals_text(site: Site, plan: [Int]) -> [u8] {
     site,
     plan_cut(site.stations, plan),
     plan_fill(site.stations, plan),
-    plan_walls(site.prices, plan),
-    plan_setup(site.prices, site.setup_fee, plan),
-    plan_cost(site.stations, site.prices, site.setup_fee, plan),
+    plan_walls(site.links, plan),
+    plan_setup(site.links, site.setup_fee, plan),
+    plan_cost(site.stations, site.links, site.setup_fee, plan),
   )
 }
 
 pub spec fn sums_text(site: Site, cut: Int, fill: Int, walls: Int, setup: Int, cost: Int) -> [u8] {
-  is_priced = any price in site.prices { price.bands.size > 0 }
+  is_priced = any link in site.links { link.price.bands.size > 0 }
   line("cut", numeral(cut, 4))
     + line("fill", numeral(fill, 4))
     + line("net", numeral(fill - cut, 4))

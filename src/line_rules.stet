@@ -5,6 +5,7 @@ import ./earthwork { Station }
 import ./fields { FaultKind, is_name }
 import ./lines { Field }
 import ./numerals { number_in }
+import ./site { Link }
 import ./walls { Band, Price }
 
 // The first fault of a site's line, after the stations in `names`, `link_count` links and any
@@ -172,6 +173,13 @@ spec fn describes_window(ground: Int, bounds: [Field], window: Span) -> Bool {
     and window.greatest == min(highest, high else highest).floor_div(10)
 }
 
+pub spec fn describes_link(keyword: [u8], values: [Field], link: Link) -> Bool {
+  match link.kind {
+    :grade => keyword == "grade" and describes_grade(values, link.rises, link.price)
+    :wall => keyword == "wall" and describes_wall(values, link.rises, link.price)
+  }
+}
+
 // R3
 pub spec fn describes_wall(values: [Field], rises: Span, price: Price) -> Bool {
   values.size >= 2
@@ -197,7 +205,7 @@ pub spec fn describes_band(values: [Field], band: Band) -> Bool {
 }
 
 // R4
-pub spec fn describes_grade(values: [Field], rises: Span, price: Price) -> Bool {
+spec fn describes_grade(values: [Field], rises: Span, price: Price) -> Bool {
   values.size == 3
     and price.bands.size == 0
     and number_in(values[0], 3) is some(run)

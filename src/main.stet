@@ -59,8 +59,7 @@ fn solve(site: Site) {
 
   claim never panics
 
-  plan = chooser.choose(site.stations, site.links, site.prices, site.setup_fee)
-    else fail infeasible(site)
+  plan = chooser.choose(site.stations, site.links, site.setup_fee) else fail infeasible(site)
   print(report.solution(site, plan))
 }
 
@@ -81,7 +80,7 @@ fn ranges(site: Site) {
 
   claim never panics
 
-  spans = reach.ranges(site.windows(), site.links) else fail infeasible(site)
+  spans = reach.ranges(site.windows(), site.rises()) else fail infeasible(site)
   print(report.ranges(site, spans))
 }
 
@@ -98,8 +97,8 @@ fn check_plan(site: Site, plan: [Centimetres]) -> u8 {
       is_best(site, best)
         and io.printed()
           == layout.totals_text(site, plan) + layout.excess_text(
-            plan_cost(site.stations, site.prices, site.setup_fee, plan)
-              - plan_cost(site.stations, site.prices, site.setup_fee, best)
+            plan_cost(site.stations, site.links, site.setup_fee, plan)
+              - plan_cost(site.stations, site.links, site.setup_fee, best)
           )
     }
   }
@@ -113,20 +112,20 @@ fn check_plan(site: Site, plan: [Centimetres]) -> u8 {
 
   claim never panics
 
-  found = breaches.list(site.windows(), site.links, plan)
-  totals = bill.totals(site.stations, site.prices, site.setup_fee, plan)
+  found = breaches.list(site.windows(), site.rises(), plan)
+  totals = bill.totals(site.stations, site.links, site.setup_fee, plan)
   if not found.is_empty() {
     print(report.failed_check(site, found, totals))
     return 1
   }
 
-  best = chooser.choose(site.stations, site.links, site.prices, site.setup_fee)
+  best = chooser.choose(site.stations, site.links, site.setup_fee)
     else panic("a plan with no breach is feasible")
   print(
     report.passed_check(
       site,
       totals,
-      bill.totals(site.stations, site.prices, site.setup_fee, best).cost,
+      bill.totals(site.stations, site.links, site.setup_fee, best).cost,
     )
   )
   0
@@ -137,7 +136,7 @@ fn infeasible(site: Site) -> Failure {
   claim result is :infeasible(name) and is_first_blocked(site, name)
   claim never panics
 
-  blocked = reach.first_blocked(site.windows(), site.links)
+  blocked = reach.first_blocked(site.windows(), site.rises())
     else panic("an infeasible site has a blocked station")
   :infeasible(site.names[blocked])
 }

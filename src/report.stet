@@ -22,7 +22,7 @@ pub fn solution(site: Site, plan: [Centimetres]) -> Text {
     text.add("station {site.names[at]} {fixed(elevation, 2)} {fixed(move, 3)}\n")
   }
 
-  text + total_lines(site, bill.totals(site.stations, site.prices, site.setup_fee, plan))
+  text + total_lines(site, bill.totals(site.stations, site.links, site.setup_fee, plan))
 }
 
 // The line of the link in front of station `at`.
@@ -31,9 +31,9 @@ fn link_line(site: Site, plan: [Centimetres], at: Int) -> Text {
   claim result.bytes == layout.link_before(site, plan, at)
 
   rise = plan[at] - plan[at - 1]
-  price = site.prices[at - 1]
-  cost = if price.is_given() { " {fixed(price.cost_at(rise), 6)}" } else { "" }
-  "{site.link_kinds[at - 1].name} {fixed(rise, 2)}{cost}\n"
+  link = site.links[at - 1]
+  cost = if link.price.is_given() { " {fixed(link.price.cost_at(rise), 6)}" } else { "" }
+  "{link.kind.name} {fixed(rise, 2)}{cost}\n"
 }
 
 pub fn ranges(site: Site, spans: [Span]) -> Text {

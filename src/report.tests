@@ -1,5 +1,6 @@
 import ./earthwork { Station }
-import ./walls { Band, Price, no_price }
+import ./site { wall }
+import ./walls { Band, Price }
 
 test "a number has all its places, a digit before the point, and a sign only below zero" {
   expect fixed(0, 2) == "0.00"
@@ -12,12 +13,11 @@ test "a number has all its places, a digit before the point, and a sign only bel
 test "only a priced wall shows its cost, and one is enough to add the walls to the totals" {
   span = Span { least: 0, greatest: 100 }
   station = Station { ground: 0, area: 0, cut_weight: 0, fill_weight: 0, window: span }
+  price = Price { length: 100, bands: [Band { over: 0, rate: 500, fee: 0 }] }
   site = Site {
     names: ["a", "b", "c"],
     stations: List.filled(3, station),
-    link_kinds: [:wall, :wall],
-    links: [span, span],
-    prices: [no_price, Price { length: 100, bands: [Band { over: 0, rate: 500, fee: 0 }] }],
+    links: [wall(span), wall(span, price)],
     setup_fee: none,
   }
 
@@ -31,9 +31,7 @@ test "a site with a setup fee has a setup line, even if nothing is due" {
   site = Site {
     names: ["a"],
     stations: [Station { ground: 0, area: 0, cut_weight: 0, fill_weight: 0, window }],
-    link_kinds: [],
     links: [],
-    prices: [],
     setup_fee: each(0, 85_000),
   }
 

@@ -6,20 +6,15 @@ import ./walls { Price }
 
 pub type LinkKind = grade | wall
 
-// `names` runs beside `stations`, and `link_kinds` and `prices` beside `links`.
-pub data Site {
-  names: List<Text>,
-  stations: List<Station>,
-  link_kinds: List<LinkKind>,
-  links: List<Span>,
-  prices: List<Price>,
-  setup_fee: Fee?,
-}
-  where names.size == stations.size
-    and link_kinds.size == links.size
-    and prices.size == links.size
-    and stations.size == links.size + 1
+// What joins a station to the one behind it.
+pub data Link { kind: LinkKind, rises: Span, price: Price }
+
+// `names` runs beside `stations`, and `links[i]` joins station `i` to station `i + 1`.
+pub data Site { names: List<Text>, stations: List<Station>, links: List<Link>, setup_fee: Fee? }
+  where names.size == stations.size and stations.size == links.size + 1
 
 pub fn Site.windows(self) -> List<Span> { @stations.map(station => station.window) }
 
-pub fn Site.has_prices(self) -> Bool { @prices.any(price => price.is_given()) }
+pub fn Site.rises(self) -> List<Span> { @links.map(link => link.rises) }
+
+pub fn Site.has_prices(self) -> Bool { @links.any(link => link.price.is_given()) }

@@ -5,7 +5,7 @@ import ./fields { Fault, out_of_range, read_name, read_number }
 import ./line_rules
 import ./lines { Field }
 import ./rounding
-import ./site { LinkKind, Site }
+import ./site { Link, LinkKind, Site }
 import ./units { Area, Fee, Height, Length, Level, Rate, Run, Slope, Weight }
 import ./walls { Band, Price, no_price }
 
@@ -15,12 +15,10 @@ const max_wall_values = 15
 pub type SiteReader {
   names: List<Text> = [],
   stations: List<Station> = [],
-  link_kinds: List<LinkKind> = [],
-  links: List<Span> = [],
-  prices: List<Price> = [],
+  links: List<Link> = [],
   setup_fee: Fee? = none,
 }
-  claim @names.size == @stations.size, @link_kinds.size == @links.size, @prices.size == @links.size
+  claim @names.size == @stations.size
   claim @links.size <= @stations.size <= @links.size + 1
   claim @stations.size <= 500
   claim every i in 0..@names.size {
@@ -48,22 +46,13 @@ pub fn SiteReader.add_line(edit self, keyword: [u8], values: [Field]) {
       and @names == old @names + [name]
       and @stations == old @stations + [station]
       and @links == old @links
-      and @link_kinds == old @link_kinds
-      and @prices == old @prices
       and @setup_fee == old @setup_fee
   }
 
   claim if succeeds and (keyword == "grade" or keyword == "wall") {
-    @link_kinds.last() is some(kind)
-      and @links.last() is some(rises)
-      and @prices.last() is some(price)
-      and match kind {
-        :grade => keyword == "grade" and line_rules.describes_grade(values, rises, price)
-        :wall => keyword == "wall" and line_rules.describes_wall(values, rises, price)
-      }
-      and @link_kinds == old @link_kinds + [kind]
-      and @links == old @links + [rises]
-      and @prices == old @prices + [price]
+    @links.last() is some(link)
+      and line_rules.describes_link(keyword, values, link)
+      and @links == old @links + [link]
       and @names == old @names
       and @stations == old @stations
       and @setup_fee == old @setup_fee
@@ -94,26 +83,12 @@ pub fn SiteReader.finish(take self) -> Site {
   claim succeeds == (@stations.size == @links.size + 1)
   claim if fails Fault(fault) { fault.kind == :missing }
   claim if succeeds {
-    result == Site {
-      names: @names,
-      stations: @stations,
-      link_kinds: @link_kinds,
-      links: @links,
-      prices: @prices,
-      setup_fee: @setup_fee,
-    }
+    result == Site { names: @names, stations: @stations, links: @links, setup_fee: @setup_fee }
   }
 
   if @stations.is_empty() { fail Fault(:missing, "the site has no station") }
   if @needs_station() { fail Fault(:missing, "the site ends in a link") }
-  Site {
-    names: @names,
-    stations: @stations,
-    link_kinds: @link_kinds,
-    links: @links,
-    prices: @prices,
-    setup_fee: @setup_fee,
-  }
+  Site { names: @names, stations: @stations, links: @links, setup_fee: @setup_fee }
 }
 
 fn SiteReader.needs_station(self) -> Bool { @stations.size == @links.size }
@@ -151,9 +126,7 @@ fn SiteReader.add_link(edit self, kind: LinkKind, values: [Field]) {
     :wall => read_wall(values)
   }
 
-  @link_kinds.push(kind)
-  @links.push(rises)
-  @prices.push(price)
+  @links.push(Link { kind, rises, price })
 }
 
 // `bounds` is LOW and HIGH, or is empty.

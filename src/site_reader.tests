@@ -20,8 +20,9 @@ fn link_fault(link: Str) -> FaultKind? { fault_of("station a 1 0 1 1; {link}; st
 
 test "a site is read in the spec's units, with its limits rounded" {
   site = read_site("station a 1.5 2 3 4 1.004 -; grade 3.33 1.5 2; station A 0 0 0 0")
-  expect site.names == ["a", "A"] and site.link_kinds == [:grade]
-  expect site.links == [Span { least: 5, greatest: 6 }]
+  expect site.names == ["a", "A"]
+  expect site.links
+    == [Link { kind: :grade, rises: Span { least: 5, greatest: 6 }, price: no_price }]
   window = Span { least: 101, greatest: 5200 }
   expect site.stations[0]
     == Station { ground: 2000, area: 15, cut_weight: 300, fill_weight: 400, window }
@@ -102,8 +103,9 @@ test "a wall's price is read in the spec's units, and other links have none" {
     Band { over: 0, rate: 30_000, fee: 0 },
     Band { over: 1005, rate: 420, fee: 1501 },
   ]
-  expect site.prices == [Price { length: 1250, bands }, no_price, no_price]
-  expect site.links[0] == Span { least: 30, greatest: 120 }
+  expect site.links.map(link => copy link.price)
+    == [Price { length: 1250, bands }, no_price, no_price]
+  expect site.links[0].rises == Span { least: 30, greatest: 120 }
 }
 
 test "a wall has 2, 6, 9, 12 or 15 values, and they're counted before they're read" {

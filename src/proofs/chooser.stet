@@ -67,7 +67,7 @@ spec fn are_solved(problem: Problem, tables: Tables) -> Bool {
 spec fn follows(problem: Problem, tables: Tables, plan: [Int]) -> Bool {
   require are_solved(problem, tables)
 
-  is_feasible(problem.ranges, problem.links, plan)
+  is_feasible(problem.ranges, rises_of(problem.links), plan)
     and plan[0] == tables.start
     and every i in 0..problem.links.size {
       plan[i + 1] == tables.choices[i][plan[i] - problem.ranges[i].least]
@@ -85,12 +85,12 @@ spec fn earthwork_between(problem: Problem, plan: [Int], first: Int, end: Int) -
 spec fn walls_between(problem: Problem, plan: [Int], first: Int, end: Int) -> Int {
   require plan.size == problem.stations.size, 0 <= first <= end < plan.size
 
-  range_list(first, end).sum(i => wall_cost(problem.prices[i], plan[i + 1] - plan[i]))
+  range_list(first, end).sum(i => wall_cost(problem.links[i].price, plan[i + 1] - plan[i]))
 }
 
 // What the tail from station `at` costs in `plan`, beyond what the tables say.
 spec fn waste(problem: Problem, tables: Tables, plan: [Int], at: Int) -> Int {
-  require are_solved(problem, tables), is_feasible(problem.ranges, problem.links, plan)
+  require are_solved(problem, tables), is_feasible(problem.ranges, rises_of(problem.links), plan)
   require 0 <= at < plan.size
 
   earthwork_between(problem, plan, at, plan.size)
@@ -100,7 +100,7 @@ spec fn waste(problem: Problem, tables: Tables, plan: [Int], at: Int) -> Int {
 
 // Each link can only add to the waste. It adds none by its choice, and some by going lower.
 proof fn waste_of_a_link(problem: Problem, tables: Tables, plan: [Int], at: Int) {
-  require are_solved(problem, tables), is_feasible(problem.ranges, problem.links, plan)
+  require are_solved(problem, tables), is_feasible(problem.ranges, rises_of(problem.links), plan)
   require 0 <= at < problem.links.size
 
   spec choice = tables.choices[at][plan[at] - problem.ranges[at].least]
@@ -113,7 +113,7 @@ proof fn waste_of_a_link(problem: Problem, tables: Tables, plan: [Int], at: Int)
 }
 
 proof fn waste_adds_up(problem: Problem, tables: Tables, plan: [Int], first: Int, last: Int) {
-  require are_solved(problem, tables), is_feasible(problem.ranges, problem.links, plan)
+  require are_solved(problem, tables), is_feasible(problem.ranges, rises_of(problem.links), plan)
   require 0 <= first <= last < plan.size
   decreases last - first
   claim waste(problem, tables, plan, first) >= waste(problem, tables, plan, last)
@@ -128,8 +128,8 @@ proof fn waste_adds_up(problem: Problem, tables: Tables, plan: [Int], first: Int
 }
 
 proof fn cost_is_table_and_waste(problem: Problem, tables: Tables, plan: [Int]) {
-  require are_solved(problem, tables), is_feasible(problem.ranges, problem.links, plan)
-  claim plan_cost(problem.stations, problem.prices, none, plan)
+  require are_solved(problem, tables), is_feasible(problem.ranges, rises_of(problem.links), plan)
+  claim plan_cost(problem.stations, problem.links, none, plan)
     == tables.costs[0][plan[0] - problem.ranges[0].least] + waste(problem, tables, plan, 0)
   claim waste(problem, tables, plan, plan.size - 1) == 0
 }
@@ -142,7 +142,7 @@ proof fn going_lower_wastes(
   at: Int,
 ) {
   require are_solved(problem, tables), follows(problem, tables, chosen)
-  require is_feasible(problem.ranges, problem.links, other)
+  require is_feasible(problem.ranges, rises_of(problem.links), other)
   require 0 < at < other.size, is_first_lower_at(at, other, chosen)
   claim waste(problem, tables, other, 0) > waste(problem, tables, other, other.size - 1)
 
@@ -153,8 +153,8 @@ proof fn going_lower_wastes(
 
 proof fn nothing_beats_following(problem: Problem, tables: Tables, chosen: [Int], other: [Int]) {
   require are_solved(problem, tables), follows(problem, tables, chosen)
-  require is_feasible(problem.ranges, problem.links, other)
-  claim not beats(problem.stations, problem.prices, none, other, chosen)
+  require is_feasible(problem.ranges, rises_of(problem.links), other)
+  claim not beats(problem.stations, problem.links, none, other, chosen)
 
   // The chosen plan starts where the table is least, and wastes nothing.
   cost_is_table_and_waste(problem, tables, chosen)
