@@ -17,9 +17,7 @@ pub spec fn can_be_built(site: Site) -> Bool {
 // R7
 pub spec fn is_best(site: Site, plan: [Int]) -> Bool {
   meets_limits(site, plan) and every other: List<Int> {
-    if meets_limits(site, other) {
-      not beats(site.stations, site.links, site.setup_fee, other, plan)
-    }
+    if meets_limits(site, other) { not beats(site, other, plan) }
   }
 }
 

@@ -7,85 +7,76 @@
 // The setup fee belongs to no one link, so the tables leave it out, and `choose` weighs it after.
 part proofs/chooser
 
-import ./bill { plan_cost }
+import ./answers { can_be_built, meets_limits }
+import ./bill { plan_cost, plan_walls }
 import ./chain { Centimetres, Span, is_feasible }
 import ./crossing { Cost, Crossing, are_best_below, cost_across }
-import ./earthwork { Station, station_cost }
+import ./earthwork { Station, plan_earthwork, station_cost }
 import ./reach { ends_are_feasible }
-import ./site { Link }
+import ./site { Link, Site }
 import ./sliding
-import ./units { Fee }
 import ./walls { wall_cost }
 
-pub fn choose(stations: [Station], links: [Link], setup_fee: Fee?) -> List<Centimetres>? {
-  require stations.size == links.size + 1
-
+pub fn choose(site: Site) -> List<Centimetres>? {
   // P1
-  claim (result is not none)
-    == any plan: List<Int> { is_feasible(windows_of(stations), rises_of(links), plan) }
-  claim if result is some(chosen) { is_feasible(windows_of(stations), rises_of(links), chosen) }
+  claim (result is not none) == can_be_built(site)
+  claim if result is some(chosen) { meets_limits(site, chosen) }
 
   // P2
   claim if result is some(chosen) {
     every other: List<Int> {
-      if is_feasible(windows_of(stations), rises_of(links), other) {
-        not beats(stations, links, setup_fee, other, chosen)
-      }
+      if meets_limits(site, other) { not beats(site, other, chosen) }
     }
   }
 
   claim never panics
   claim terminates
 
-  best = try choose_without_setup(stations, links)
-  best_totals = bill.totals(stations, links, setup_fee, best)
+  best = try choose_without_setup(site)
+  best_totals = bill.totals(site, best)
   if best_totals.setup == 0 { return best }
 
   // Every plan that needs the crew pays the same fee, so only one that doesn't can do better.
-  crewless = choose_without_setup(stations, crewless_links(links)) else return best
-  crewless_cost = bill.totals(stations, links, setup_fee, crewless).cost
+  crewless = choose_without_setup(without_crew(site)) else return best
+  crewless_cost = bill.totals(site, crewless).cost
   if (crewless_cost, crewless) < (best_totals.cost, best) { crewless } else { best }
 }
 
-// The same links, if no priced wall may have any height.
-fn crewless_links(links: [Link]) -> List<Link> {
-  links.map(link => {
+// The same site, if no priced wall may have any height.
+fn without_crew(site: Site) -> Site {
+  links = site.links.map(link => {
     greatest = if link.price.is_given() { min(link.rises.greatest, 0) } else { link.rises.greatest }
     Link { ..link, rises: Span { ..link.rises, greatest } }
   })
+
+  Site { ..site, links }
 }
 
-fn choose_without_setup(stations: [Station], links: [Link]) -> List<Centimetres>? {
-  require stations.size == links.size + 1
-  claim (result is not none)
-    == any plan: List<Int> { is_feasible(windows_of(stations), rises_of(links), plan) }
-  claim if result is some(chosen) { is_unbeaten(stations, links, none, chosen) }
+spec fn without_setup(site: Site) -> Site { Site { ..site, setup_fee: none } }
+
+fn choose_without_setup(site: Site) -> List<Centimetres>? {
+  claim (result is not none) == can_be_built(site)
+  claim if result is some(chosen) { is_unbeaten(without_setup(site), chosen) }
   claim never panics
   claim terminates
 
-  ranges = try reach.ranges(stations.map(station => station.window), links.map(link => link.rises))
-  problem = Problem { stations, links, ranges }
+  ranges = try reach.ranges(site.windows(), site.rises())
+  problem = Problem { stations: site.stations, links: site.links, ranges }
   tables = problem.tables()
   chosen = problem.follow(tables)
   prove every other: List<Int> {
-    if is_feasible(windows_of(stations), rises_of(links), other) {
-      not beats(stations, links, none, other, chosen)
-    }
+    if meets_limits(site, other) { not beats(without_setup(site), other, chosen) }
   } by {
-    nothing_beats_following(problem, tables, chosen, other)
+    nothing_beats_following(without_setup(site), problem, tables, chosen, other)
   }
 
   chosen
 }
 
 // Whether `plan` is feasible, and no feasible plan beats it.
-spec fn is_unbeaten(stations: [Station], links: [Link], setup_fee: Fee?, plan: [Int]) -> Bool {
-  require stations.size == links.size + 1
-
-  is_feasible(windows_of(stations), rises_of(links), plan) and every other: List<Int> {
-    if is_feasible(windows_of(stations), rises_of(links), other) {
-      not beats(stations, links, setup_fee, other, plan)
-    }
+spec fn is_unbeaten(site: Site, plan: [Int]) -> Bool {
+  meets_limits(site, plan) and every other: List<Int> {
+    if meets_limits(site, other) { not beats(site, other, plan) }
   }
 }
 
@@ -94,17 +85,10 @@ pub spec fn windows_of(stations: [Station]) -> [Span] { stations.map(station => 
 pub spec fn rises_of(links: [Link]) -> [Span] { links.map(link => link.rises) }
 
 // Whether `plan` costs less than `other`, or costs the same and is lower where they first differ.
-pub spec fn beats(
-  stations: [Station],
-  links: [Link],
-  setup_fee: Fee?,
-  plan: [Int],
-  other: [Int],
-) -> Bool {
-  require plan.size == stations.size, other.size == stations.size, stations.size == links.size + 1
+pub spec fn beats(site: Site, plan: [Int], other: [Int]) -> Bool {
+  require plan.size == site.stations.size, other.size == site.stations.size
 
-  saving =
-    plan_cost(stations, links, setup_fee, other) - plan_cost(stations, links, setup_fee, plan)
+  saving = plan_cost(site, other) - plan_cost(site, plan)
   saving > 0 or (saving == 0 and any at in 0..plan.size { is_first_lower_at(at, plan, other) })
 }
 

@@ -1,5 +1,5 @@
-import ./site { wall }
-import ./units { Area, Level }
+import ./site { site_of, wall }
+import ./units { Area, Fee, Level }
 import ./walls { Band, Price, no_price }
 
 fn station(ground: Level, area: Area) -> Station {
@@ -15,44 +15,44 @@ fn free_wall(rises: Span = any_height) -> Link {
 
 test "the smaller station is the one that moves" {
   link = wall(Span { least: 5, greatest: 6 })
-  expect choose([station(0, 1), station(0, 2)], [link], none) == [-5, 0]
-  expect choose([station(0, 2), station(0, 1)], [link], none) == [0, 5]
+  expect choose(site_of([station(0, 1), station(0, 2)], [link])) == [-5, 0]
+  expect choose(site_of([station(0, 2), station(0, 1)], [link])) == [0, 5]
 }
 
 test "ties go to the lowest plan" {
-  expect choose([station(5, 1)], [], none) == [0]
-  expect choose([station(0, 0)], [], none) == [-99]
+  expect choose(site_of([station(5, 1)], [])) == [0]
+  expect choose(site_of([station(0, 0)], [])) == [-99]
   link = wall(Span { least: 10, greatest: 10 })
-  expect choose([station(0, 1), station(0, 1)], [link], none) == [-10, 0]
+  expect choose(site_of([station(0, 1), station(0, 1)], [link])) == [-10, 0]
 }
 
 test "earth is moved to avoid a fee, but only if that costs less" {
   stations = [station(0, 1000), station(500, 1001)]
   (fee, plan) = each((9, [0, 50]), (10, [0, 50]), (11, [10, 50]))
   price = Price { length: 0, bands: [Band { over: 400, rate: 0, fee }] }
-  expect choose(stations, [wall(any_height, price)], none) == copy plan[..]
+  expect choose(site_of(stations, [wall(any_height, price)])) == copy plan[..]
 }
 
 test "the walls all go if that costs less than the setup fee, and otherwise all stay" {
   stations = [station(0, 1000), station(100, 100), station(200, 100)]
   (fee, plan) = each((0, [0, 10, 20]), (2, [0, 10, 20]), (4, [0, 0, 0]))
-  expect choose(stations, [free_wall(), free_wall()], Fee(fee)) == copy plan[..]
+  expect choose(site_of(stations, [free_wall(), free_wall()], Fee(fee))) == copy plan[..]
 }
 
 test "if saving the setup fee costs just as much, the lower plan wins, with a wall or without" {
-  expect choose([station(0, 200), station(100, 100)], [free_wall()], 1) == [0, 0]
-  expect choose([station(0, 100), station(100, 200)], [free_wall()], 1) == [0, 10]
+  expect choose(site_of([station(0, 200), station(100, 100)], [free_wall()], 1)) == [0, 0]
+  expect choose(site_of([station(0, 100), station(100, 200)], [free_wall()], 1)) == [0, 10]
 }
 
 test "an unpriced wall can take up the height, to save the setup fee" {
   stations = [station(0, 9), station(100, 1), station(200, 9)]
-  expect choose(stations, [free_wall(), wall(any_height)], 1) == [0, 0, 20]
+  expect choose(site_of(stations, [free_wall(), wall(any_height)], 1)) == [0, 0, 20]
 }
 
 test "if one priced wall has to be built, the setup fee moves nothing" {
   stations = [station(0, 1), station(100, 1), station(200, 1)]
   links = [free_wall(), free_wall(Span { least: 1, greatest: 99 })]
-  expect choose(stations, links, 100_000_000) == [0, 10, 20]
+  expect choose(site_of(stations, links, 100_000_000)) == [0, 10, 20]
 }
 
 // A station and the link behind it, small enough that every plan can be tried.
@@ -129,7 +129,7 @@ test "the choice is the first of the cheapest, when every plan is tried" (
     for count in 1..=small_stations.size {
       for setup_fee in [none, Fee.of(fee)] {
         plans = all_plans(stations[..count], links, setup_fee)
-        expect choose(stations[..count], links[..count - 1], setup_fee)
+        expect choose(site_of(stations[..count], links[..count - 1], setup_fee))
           == plans.min_by(plan => plan.1).map(plan => copy plan.0)
       }
     }

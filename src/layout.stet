@@ -77,8 +77,8 @@ pub spec fn totals_text(site: Site, plan: [Int]) -> [u8] {
     plan_cut(site.stations, plan),
     plan_fill(site.stations, plan),
     plan_walls(site.links, plan),
-    plan_setup(site.links, site.setup_fee, plan),
-    plan_cost(site.stations, site.links, site.setup_fee, plan),
+    plan_setup(site, plan),
+    plan_cost(site, plan),
   )
 }
 

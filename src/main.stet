@@ -59,7 +59,7 @@ fn solve(site: Site) {
 
   claim never panics
 
-  plan = chooser.choose(site.stations, site.links, site.setup_fee) else fail infeasible(site)
+  plan = chooser.choose(site) else fail infeasible(site)
   print(report.solution(site, plan))
 }
 
@@ -96,10 +96,8 @@ fn check_plan(site: Site, plan: [Centimetres]) -> u8 {
     any best: List<Centimetres> {
       is_best(site, best)
         and io.printed()
-          == layout.totals_text(site, plan) + layout.excess_text(
-            plan_cost(site.stations, site.links, site.setup_fee, plan)
-              - plan_cost(site.stations, site.links, site.setup_fee, best)
-          )
+          == layout.totals_text(site, plan)
+            + layout.excess_text(plan_cost(site, plan) - plan_cost(site, best))
     }
   }
 
@@ -113,21 +111,14 @@ fn check_plan(site: Site, plan: [Centimetres]) -> u8 {
   claim never panics
 
   found = breaches.list(site.windows(), site.rises(), plan)
-  totals = bill.totals(site.stations, site.links, site.setup_fee, plan)
+  totals = bill.totals(site, plan)
   if not found.is_empty() {
     print(report.failed_check(site, found, totals))
     return 1
   }
 
-  best = chooser.choose(site.stations, site.links, site.setup_fee)
-    else panic("a plan with no breach is feasible")
-  print(
-    report.passed_check(
-      site,
-      totals,
-      bill.totals(site.stations, site.links, site.setup_fee, best).cost,
-    )
-  )
+  best = chooser.choose(site) else panic("a plan with no breach is feasible")
+  print(report.passed_check(site, totals, bill.totals(site, best).cost))
   0
 }
 

@@ -22,7 +22,7 @@ pub fn solution(site: Site, plan: [Centimetres]) -> Text {
     text.add("station {site.names[at]} {fixed(elevation, 2)} {fixed(move, 3)}\n")
   }
 
-  text + total_lines(site, bill.totals(site.stations, site.links, site.setup_fee, plan))
+  text + total_lines(site, bill.totals(site, plan))
 }
 
 // The line of the link in front of station `at`.

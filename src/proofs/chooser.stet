@@ -129,7 +129,7 @@ proof fn waste_adds_up(problem: Problem, tables: Tables, plan: [Int], first: Int
 
 proof fn cost_is_table_and_waste(problem: Problem, tables: Tables, plan: [Int]) {
   require are_solved(problem, tables), is_feasible(problem.ranges, rises_of(problem.links), plan)
-  claim plan_cost(problem.stations, problem.links, none, plan)
+  claim plan_earthwork(problem.stations, plan) + plan_walls(problem.links, plan)
     == tables.costs[0][plan[0] - problem.ranges[0].least] + waste(problem, tables, plan, 0)
   claim waste(problem, tables, plan, plan.size - 1) == 0
 }
@@ -151,10 +151,17 @@ proof fn going_lower_wastes(
   waste_adds_up(problem, tables, other, at, other.size - 1)
 }
 
-proof fn nothing_beats_following(problem: Problem, tables: Tables, chosen: [Int], other: [Int]) {
+proof fn nothing_beats_following(
+  site: Site,
+  problem: Problem,
+  tables: Tables,
+  chosen: [Int],
+  other: [Int],
+) {
+  require problem.stations == site.stations, problem.links == site.links, site.setup_fee is none
   require are_solved(problem, tables), follows(problem, tables, chosen)
   require is_feasible(problem.ranges, rises_of(problem.links), other)
-  claim not beats(problem.stations, problem.links, none, other, chosen)
+  claim not beats(site, other, chosen)
 
   // The chosen plan starts where the table is least, and wastes nothing.
   cost_is_table_and_waste(problem, tables, chosen)
