@@ -7,8 +7,10 @@
 // The setup fee belongs to no one link, so the tables leave it out, and `choose` weighs it after.
 part proofs/chooser
 
-import ./answers { can_be_built, meets_limits }
-import ./bill { plan_cost, plan_walls }
+import ./answers {
+  beats, can_be_built, is_best, is_first_lower_at, meets_limits, rises_of, windows_of,
+}
+import ./bill { plan_walls }
 import ./chain { Centimetres, Span, is_feasible }
 import ./crossing { Cost, Crossing, are_best_below, cost_across }
 import ./earthwork { Station, plan_earthwork, station_cost }
@@ -18,17 +20,8 @@ import ./sliding
 import ./walls { wall_cost }
 
 pub fn choose(site: Site) -> List<Centimetres>? {
-  // P1
-  claim (result is not none) == can_be_built(site)
-  claim if result is some(chosen) { meets_limits(site, chosen) }
-
-  // P2
-  claim if result is some(chosen) {
-    every other: List<Int> {
-      if meets_limits(site, other) { not beats(site, other, chosen) }
-    }
-  }
-
+  claim (result is not none) == can_be_built(site)           // P1
+  claim if result is some(chosen) { is_best(site, chosen) }  // P1, P2
   claim never panics
   claim terminates
 
@@ -39,6 +32,8 @@ pub fn choose(site: Site) -> List<Centimetres>? {
   // Every plan that needs the crew pays the same fee, so only one that doesn't can do better.
   crewless = choose_without_setup(without_crew(site)) else return best
   crewless_cost = bill.totals(site, crewless).cost
+
+  // R7: the cheaper plan wins, and in a tie, the one that's lower where they first differ.
   if (crewless_cost, crewless) < (best_totals.cost, best) { crewless } else { best }
 }
 
@@ -56,7 +51,7 @@ spec fn without_setup(site: Site) -> Site { Site { ..site, setup_fee: none } }
 
 fn choose_without_setup(site: Site) -> List<Centimetres>? {
   claim (result is not none) == can_be_built(site)
-  claim if result is some(chosen) { is_unbeaten(without_setup(site), chosen) }
+  claim if result is some(chosen) { is_best(without_setup(site), chosen) }
   claim never panics
   claim terminates
 
@@ -71,31 +66,6 @@ fn choose_without_setup(site: Site) -> List<Centimetres>? {
   }
 
   chosen
-}
-
-// Whether `plan` is feasible, and no feasible plan beats it.
-spec fn is_unbeaten(site: Site, plan: [Int]) -> Bool {
-  meets_limits(site, plan) and every other: List<Int> {
-    if meets_limits(site, other) { not beats(site, other, plan) }
-  }
-}
-
-pub spec fn windows_of(stations: [Station]) -> [Span] { stations.map(station => station.window) }
-
-pub spec fn rises_of(links: [Link]) -> [Span] { links.map(link => link.rises) }
-
-// Whether `plan` costs less than `other`, or costs the same and is lower where they first differ.
-pub spec fn beats(site: Site, plan: [Int], other: [Int]) -> Bool {
-  require plan.size == site.stations.size, other.size == site.stations.size
-
-  saving = plan_cost(site, other) - plan_cost(site, plan)
-  saving > 0 or (saving == 0 and any at in 0..plan.size { is_first_lower_at(at, plan, other) })
-}
-
-spec fn is_first_lower_at(at: Int, plan: [Int], other: [Int]) -> Bool {
-  require 0 <= at < plan.size, plan.size == other.size
-
-  plan[at] < other[at] and every i in 0..at { plan[i] == other[i] }
 }
 
 // A feasible site, with the range of each station (R10).

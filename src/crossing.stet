@@ -65,6 +65,8 @@ fn Crossing.try_stretch(self, stretch: Stretch, edit choices: List<Centimetres>)
     reached = @back.overlap(from + stretch.rises.least, from + stretch.rises.greatest) else continue
     to = @back.least
       + minimum.slide_to(reached.least - @back.least, reached.greatest - @back.least + 1)
+
+    // R7: the cheaper choice wins, and in a tie, the lower one.
     if (@cost(from, to), to) < (@cost(from, choices[at]), choices[at]) { choices[at] = to }
   }
 }
