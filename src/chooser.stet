@@ -15,7 +15,7 @@ import ./chain { Centimetres, Span, is_feasible }
 import ./crossing { Cost, Crossing, are_best_below, cost_across }
 import ./earthwork { Station, plan_earthwork, station_cost }
 import ./reach { ends_are_feasible }
-import ./site { Link, Site }
+import ./site { Draft, Link, Site }
 import ./sliding
 import ./walls { wall_cost }
 
@@ -44,10 +44,10 @@ fn without_crew(site: Site) -> Site {
     Link { ..link, rises: Span { ..link.rises, greatest } }
   })
 
-  Site { ..site, links }
+  Draft { ..site, links }
 }
 
-spec fn without_setup(site: Site) -> Site { Site { ..site, setup_fee: none } }
+spec fn without_setup(site: Site) -> Site { Draft { ..site, setup_fee: none } }
 
 fn choose_without_setup(site: Site) -> List<Centimetres>? {
   claim (result is not none) == can_be_built(site)

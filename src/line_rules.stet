@@ -5,23 +5,17 @@ import ./earthwork { Station }
 import ./fields { FaultKind, is_name }
 import ./lines { Field }
 import ./numerals { number_in }
-import ./site { Link }
+import ./site { Draft, Link }
 import ./walls { Band, Price }
 
-// The first fault of a site's line, after the stations in `names`, `link_count` links and any
-// `setup_fee`.
-pub spec fn site_line_fault(
-  names: [Text],
-  link_count: Int,
-  setup_fee: Int?,
-  keyword: [u8],
-  values: [Field],
-) -> FaultKind? {
-  follows_station = names.size != link_count
-  if keyword == "station" and not follows_station { return station_fault(names, values) }
+// The first fault of a site's line, after the lines that made `draft`.
+pub spec fn site_line_fault(draft: Draft, keyword: [u8], values: [Field]) -> FaultKind? {
+  follows_station = draft.names.size != draft.links.size
+  is_first = draft.names.size == 0 and draft.setup_fee is none
+  if keyword == "station" and not follows_station { return station_fault(draft.names, values) }
   if keyword == "grade" and follows_station { return grade_fault(values) }
   if keyword == "wall" and follows_station { return wall_fault(values) }
-  if keyword == "setup" and names.size == 0 and setup_fee is none { return setup_fault(values) }
+  if keyword == "setup" and is_first { return setup_fault(values) }
   :malformed
 }
 

@@ -1,5 +1,5 @@
 import ./earthwork { Station }
-import ./site { wall }
+import ./site { Draft, wall }
 import ./walls { Band, Price }
 
 test "a number has all its places, a digit before the point, and a sign only below zero" {
@@ -14,7 +14,7 @@ test "only a priced wall shows its cost, and one is enough to add the walls to t
   span = Span { least: 0, greatest: 100 }
   station = Station { ground: 0, area: 0, cut_weight: 0, fill_weight: 0, window: span }
   price = Price { length: 100, bands: [Band { over: 0, rate: 500, fee: 0 }] }
-  site = Site {
+  site = Draft {
     names: ["a", "b", "c"],
     stations: List.filled(3, station),
     links: [wall(span), wall(span, price)],
@@ -28,7 +28,7 @@ test "only a priced wall shows its cost, and one is enough to add the walls to t
 
 test "a site with a setup fee has a setup line, even if nothing is due" {
   window = Span { least: 0, greatest: 0 }
-  site = Site {
+  site = Draft {
     names: ["a"],
     stations: [Station { ground: 0, area: 0, cut_weight: 0, fill_weight: 0, window }],
     links: [],

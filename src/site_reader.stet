@@ -5,63 +5,54 @@ import ./fields { Fault, out_of_range, read_name, read_number }
 import ./line_rules
 import ./lines { Field }
 import ./rounding
-import ./site { Link, LinkKind, Site }
+import ./site { Draft, Link, LinkKind, Site }
 import ./units { Area, Fee, Height, Length, Level, Rate, Run, Slope, Weight }
 import ./walls { Band, Price, no_price }
 
 const max_stations = 500
 const max_wall_values = 15
 
-pub type SiteReader {
-  names: List<Text> = [],
-  stations: List<Station> = [],
-  links: List<Link> = [],
-  setup_fee: Fee? = none,
-}
-  claim @names.size == @stations.size
-  claim @links.size <= @stations.size <= @links.size + 1
-  claim @stations.size <= 500
-  claim every i in 0..@names.size {
-    every j in 0..i { @names[j] != @names[i] }
+pub type SiteReader { draft: Draft = Draft {} }
+  claim @draft.names.size == @draft.stations.size
+  claim @draft.links.size <= @draft.stations.size <= @draft.links.size + 1
+  claim @draft.stations.size <= 500
+  claim every i in 0..@draft.names.size {
+    every j in 0..i { @draft.names[j] != @draft.names[i] }
   }
 
 pub fn SiteReader.new() -> SiteReader {
-  claim result.setup_fee is none
+  claim result.draft.setup_fee is none
 
   SiteReader {}
 }
 
 pub fn SiteReader.add_line(edit self, keyword: [u8], values: [Field]) {
-  spec first_fault =
-    line_rules.site_line_fault(old @names, old @links.size, old @setup_fee, keyword, values)
+  spec first_fault = line_rules.site_line_fault(old @draft, keyword, values)
   claim succeeds == (first_fault is none)
   claim if fails Fault(fault) { fault.kind == first_fault }
 
   // A line adds just what it says, and leaves the earlier ones alone.
   claim if succeeds and keyword == "station" {
-    @names.last() is some(name)
-      and @stations.last() is some(station)
+    @draft.names.last() is some(name)
+      and @draft.stations.last() is some(station)
       and name.bytes == values[0]
       and line_rules.describes_station(values, station)
-      and @names == old @names + [name]
-      and @stations == old @stations + [station]
-      and @links == old @links
-      and @setup_fee == old @setup_fee
+      and @draft.names == old @draft.names + [name]
+      and @draft.stations == old @draft.stations + [station]
+      and @draft == Draft { ..old @draft, names: @draft.names, stations: @draft.stations }
   }
 
   claim if succeeds and (keyword == "grade" or keyword == "wall") {
-    @links.last() is some(link)
+    @draft.links.last() is some(link)
       and line_rules.describes_link(keyword, values, link)
-      and @links == old @links + [link]
-      and @names == old @names
-      and @stations == old @stations
-      and @setup_fee == old @setup_fee
+      and @draft.links == old @draft.links + [link]
+      and @draft == Draft { ..old @draft, links: @draft.links }
   }
 
   claim if succeeds and keyword == "setup" {
-    @setup_fee is some(fee)
+    @draft.setup_fee is some(fee)
       and line_rules.describes_setup(values, fee)
-      and identical(self, SiteReader { ..old self, setup_fee: fee })
+      and @draft == Draft { ..old @draft, setup_fee: fee }
   }
 
   claim never panics
@@ -80,27 +71,25 @@ pub fn SiteReader.add_line(edit self, keyword: [u8], values: [Field]) {
 }
 
 pub fn SiteReader.finish(take self) -> Site {
-  claim succeeds == (@stations.size == @links.size + 1)
+  claim succeeds == (@draft.stations.size == @draft.links.size + 1)
   claim if fails Fault(fault) { fault.kind == :missing }
-  claim if succeeds {
-    result == Site { names: @names, stations: @stations, links: @links, setup_fee: @setup_fee }
-  }
+  claim if succeeds { result == @draft }
 
-  if @stations.is_empty() { fail Fault(:missing, "the site has no station") }
+  if @draft.stations.is_empty() { fail Fault(:missing, "the site has no station") }
   if @needs_station() { fail Fault(:missing, "the site ends in a link") }
-  Site { names: @names, stations: @stations, links: @links, setup_fee: @setup_fee }
+  @draft
 }
 
-fn SiteReader.needs_station(self) -> Bool { @stations.size == @links.size }
+fn SiteReader.needs_station(self) -> Bool { @draft.stations.size == @draft.links.size }
 
 fn SiteReader.add_setup(edit self, values: [Field]) {
-  if not @stations.is_empty() {
+  if not @draft.stations.is_empty() {
     fail Fault(:malformed, "setup must come before the first station")
   }
 
-  if @setup_fee is not none { fail Fault(:malformed, "setup is repeated") }
+  if @draft.setup_fee is not none { fail Fault(:malformed, "setup is repeated") }
   check_count(values, 1)
-  @setup_fee = read_fee(values[0])
+  @draft.setup_fee = read_fee(values[0])
 }
 
 fn SiteReader.add_station(edit self, values: [Field]) {
@@ -112,11 +101,13 @@ fn SiteReader.add_station(edit self, values: [Field]) {
   cut_weight = read_weight(values[3], "CUT")
   fill_weight = read_weight(values[4], "FILL")
   window = read_window(ground, values[5..])
-  if @names.has(name) { fail Fault(:malformed, "station {name} is repeated") }
-  if @stations.size == max_stations { fail Fault(:limit, "more than {max_stations} stations") }
+  if @draft.names.has(name) { fail Fault(:malformed, "station {name} is repeated") }
+  if @draft.stations.size == max_stations {
+    fail Fault(:limit, "more than {max_stations} stations")
+  }
 
-  @names.push(name)
-  @stations.push(Station { ground, area, cut_weight, fill_weight, window })
+  @draft.names.push(name)
+  @draft.stations.push(Station { ground, area, cut_weight, fill_weight, window })
 }
 
 fn SiteReader.add_link(edit self, kind: LinkKind, values: [Field]) {
@@ -126,7 +117,7 @@ fn SiteReader.add_link(edit self, kind: LinkKind, values: [Field]) {
     :wall => read_wall(values)
   }
 
-  @links.push(Link { kind, rises, price })
+  @draft.links.push(Link { kind, rises, price })
 }
 
 // `bounds` is LOW and HIGH, or is empty.
