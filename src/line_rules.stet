@@ -188,7 +188,13 @@ pub spec fn describes_price(quote: [Field], price: Price) -> Bool {
   if quote.size == 0 { return price.bands.size == 0 }
   quote.size == 1 + 3 * price.bands.size
     and number_in(quote[0], 2) == price.length
-    and every i, band in price.bands { describes_band(quote[3 * i + 1..3 * i + 4], band) }
+    and describes_bands(quote, price.bands)
+}
+
+// Whether `bands` are the first ones that `quote` describes.
+pub spec fn describes_bands(quote: [Field], bands: [Band]) -> Bool {
+  3 * bands.size < quote.size
+    and every i, band in bands { describes_band(quote[3 * i + 1..3 * i + 4], band) }
 }
 
 pub spec fn describes_band(values: [Field], band: Band) -> Bool {

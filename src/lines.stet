@@ -4,8 +4,9 @@ import ./long_fields
 
 pub type Field = List<u8>
 
-// The longest valid line is a wall with four bands. It has 16 fields, and one more is too many.
-const kept_fields = 17
+// One more than the longest valid line has, which is a wall with four bands. A claim in
+// site_reader.stet keeps this large enough.
+pub const kept_fields = 17
 
 pub data Line { number: Int, fields: List<Field> } where fields.size >= 1
 

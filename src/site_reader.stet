@@ -10,7 +10,17 @@ import ./units { Area, Fee, Height, Length, Level, Rate, Run, Slope, Weight }
 import ./walls { Band, Price, no_price }
 
 const max_stations = 500
-const max_wall_values = 15
+const max_bands = 4
+const band_size = 3  // OVER RATE FEE
+
+// NAME AREA GROUND CUT FILL, and then perhaps LOW HIGH.
+const station_value_counts = [5, 7]
+
+// MIN MAX, or else MIN MAX LENGTH and at least one band.
+const wall_value_counts: List<Int> = [2] + List.filled_by(max_bands, at => 3 + (at + 1) * band_size)
+
+// The splitter keeps more fields than the longest valid line has, so one too many is always seen.
+claim every count in wall_value_counts { 1 + count < lines.kept_fields }
 
 pub type SiteReader { draft: Draft = Draft {} }
   claim @draft.names.size == @draft.stations.size
@@ -88,13 +98,13 @@ fn SiteReader.add_setup(edit self, values: [Field]) {
   }
 
   if @draft.setup_fee is not none { fail Fault(:malformed, "setup is repeated") }
-  check_count(values, 1)
+  check_count(values, [1])
   @draft.setup_fee = read_fee(values[0])
 }
 
 fn SiteReader.add_station(edit self, values: [Field]) {
   if not @needs_station() { fail Fault(:malformed, "expected a grade or a wall") }
-  check_count(values, if values.size <= 5 { 5 } else { 7 })
+  check_count(values, station_value_counts)
   name = read_name(values[0])
   area = Area.of(read_number(values[1], "AREA", 1)) else fail out_of_range("AREA")
   ground = read_level(values[2], "GROUND")
@@ -133,7 +143,7 @@ fn read_window(ground: Level, bounds: [Field]) -> Span {
 }
 
 fn read_grade(values: [Field]) -> Span {
-  check_count(values, 3)
+  check_count(values, [3])
   run = Run.of(read_number(values[0], "RUN", 3)) else fail out_of_range("RUN")
   least = read_slope(values[1], "MIN")
   greatest = read_slope(values[2], "MAX")
@@ -146,7 +156,7 @@ fn read_wall(values: [Field]) -> (Span, Price) {
   claim if fails Fault(fault) { fault.kind == line_rules.wall_fault(values) }
   claim if succeeds { line_rules.describes_wall(values, result.0, result.1) }
 
-  check_count(values, if values.size is 2 | 6 | 9 | 12 { values.size } else { max_wall_values })
+  check_count(values, wall_value_counts)
   least = read_height(values[0], "MIN")
   greatest = read_height(values[1], "MAX")
   price = read_price(values[2..])
@@ -160,31 +170,31 @@ fn read_wall(values: [Field]) -> (Span, Price) {
   (rounding.wall_rises(least, greatest), price)
 }
 
-// `quote` is LENGTH and three values for each band, or is empty.
+// `quote` is LENGTH and the bands, or is empty.
 fn read_price(quote: [Field]) -> Price {
-  require quote.size is 0 | 4 | 7 | 10 | 13
+  require quote.is_empty() or (quote.size - 1) % band_size == 0
   claim succeeds == (line_rules.price_fault(quote) is none)
   claim if fails Fault(fault) { fault.kind == line_rules.price_fault(quote) }
   claim if succeeds { line_rules.describes_price(quote, result) }
 
   if quote.is_empty() { return no_price }
   length = Length.of(read_number(quote[0], "LENGTH", 2)) else fail out_of_range("LENGTH")
+  band_values = quote[1..]
+  band_count = band_values.size / band_size
   var bands = List<Band>()
-  for at in 0..quote.size / 3 {
-    invariant bands.size == at, line_rules.bands_fault(quote, at) is none
-    invariant every i, band in bands {
-      line_rules.describes_band(quote[3 * i + 1..3 * i + 4], band)
-    }
+  for at in 0..band_count {
+    invariant bands.size == at, line_rules.describes_bands(quote, bands)
+    invariant line_rules.bands_fault(quote, at) is none
 
-    proof line_rules.first_fault_stays(quote, at + 1, quote.size / 3)
-    bands.push(read_band(quote[3 * at + 1..3 * at + 4]))
+    proof line_rules.first_fault_stays(quote, at + 1, band_count)
+    bands.push(read_band(band_values[at * band_size..(at + 1) * band_size]))
   }
 
   Price { length, bands }
 }
 
 fn read_band(values: [Field]) -> Band {
-  require values.size == 3
+  require values.size == band_size
   claim succeeds == (line_rules.band_fault(values) is none)
   claim if fails Fault(fault) { fault.kind == line_rules.band_fault(values) }
   claim if succeeds { line_rules.describes_band(values, result) }
@@ -195,9 +205,11 @@ fn read_band(values: [Field]) -> Band {
   Band { over, rate, fee }
 }
 
-fn check_count(values: [Field], count: Int) {
-  if values.size < count { fail Fault(:missing, "too few fields") }
-  if values.size > count { fail Fault(:malformed, "too many fields") }
+// R12: a count that lies between two allowed ones is too few.
+fn check_count(values: [Field], allowed: [Int]) {
+  if allowed.has(values.size) { return }
+  if allowed.any(count => values.size < count) { fail Fault(:missing, "too few fields") }
+  fail Fault(:malformed, "too many fields")
 }
 
 fn check_order(least: Int, greatest: Int) {
