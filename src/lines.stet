@@ -1,5 +1,6 @@
 // Splits either file into lines of fields. Lines may be of any length, so comments, blanks,
 // surplus fields and the bulk of a long field are dropped as they arrive.
+import ./fields { Fault }
 import ./long_fields
 
 pub type Field = List<u8>
@@ -9,6 +10,13 @@ pub type Field = List<u8>
 pub const kept_fields = 17
 
 pub data Line { number: Int, fields: List<Field> } where fields.size >= 1
+
+// Builds a site or a plan from a file's lines. It's given each line's first field, and the rest.
+pub trait LineReader {
+  type Output
+  add_line(edit self, keyword: [u8], values: [Field]) fails Fault
+  finish(take self) -> Self.Output fails Fault
+}
 
 type Place = between_fields | in_field | skipping
 
@@ -24,10 +32,10 @@ pub type Splitter {
 pub fn Splitter.new() -> Splitter { Splitter {} }
 
 // Passes on each line that has fields and ends in `chunk`.
-pub fn Splitter.feed<E>(edit self, chunk: [u8], handle: fn(Line) fails E) {
+pub fn Splitter.feed<E>(edit self, chunk: [u8], on_line: fn(Line) fails E) {
   for byte in chunk {
     if byte == '\n' {
-      @end_line(handle)
+      @end_line(on_line)
       continue
     }
 
@@ -38,9 +46,9 @@ pub fn Splitter.feed<E>(edit self, chunk: [u8], handle: fn(Line) fails E) {
 }
 
 // Passes on a last line that lacks its LF.
-pub fn Splitter.finish<E>(edit self, handle: fn(Line) fails E) {
+pub fn Splitter.finish<E>(edit self, on_line: fn(Line) fails E) {
   if @holds_return { @add('\r') }
-  @end_line(handle)
+  @end_line(on_line)
 }
 
 fn Splitter.add(edit self, byte: u8) {
@@ -60,7 +68,7 @@ fn Splitter.add(edit self, byte: u8) {
   }
 }
 
-fn Splitter.end_line<E>(edit self, handle: fn(Line) fails E) {
+fn Splitter.end_line<E>(edit self, on_line: fn(Line) fails E) {
   ended = replace(edit self, Splitter { number: @number + 1 })
-  if not ended.fields.is_empty() { handle(Line { number: ended.number, fields: ended.fields }) }
+  if not ended.fields.is_empty() { on_line(Line { number: ended.number, fields: ended.fields }) }
 }

@@ -3,7 +3,7 @@ import ./chain { Span }
 import ./earthwork { Station }
 import ./fields { Fault, out_of_range, read_name, read_number }
 import ./line_rules
-import ./lines { Field }
+import ./lines { Field, LineReader }
 import ./rounding
 import ./site { Draft, Link, LinkKind, Site }
 import ./units { Area, Fee, Height, Length, Level, Rate, Run, Slope, Weight }
@@ -30,64 +30,66 @@ pub type SiteReader { draft: Draft = Draft {} }
     every j in 0..i { @draft.names[j] != @draft.names[i] }
   }
 
+pub SiteReader is LineReader {
+  fn add_line(edit self, keyword: [u8], values: [Field]) {
+    spec first_fault = line_rules.site_line_fault(old @draft, keyword, values)
+    claim succeeds == (first_fault is none)
+    claim if fails Fault(fault) { fault.kind == first_fault }
+
+    // A line adds just what it says, and leaves the earlier ones alone.
+    claim if succeeds and keyword == "station" {
+      @draft.names.last() is some(name)
+        and @draft.stations.last() is some(station)
+        and name.bytes == values[0]
+        and line_rules.describes_station(values, station)
+        and @draft.names == old @draft.names + [name]
+        and @draft.stations == old @draft.stations + [station]
+        and @draft == Draft { ..old @draft, names: @draft.names, stations: @draft.stations }
+    }
+
+    claim if succeeds and (keyword == "grade" or keyword == "wall") {
+      @draft.links.last() is some(link)
+        and line_rules.describes_link(keyword, values, link)
+        and @draft.links == old @draft.links + [link]
+        and @draft == Draft { ..old @draft, links: @draft.links }
+    }
+
+    claim if succeeds and keyword == "setup" {
+      @draft.setup_fee is some(fee)
+        and line_rules.describes_setup(values, fee)
+        and @draft == Draft { ..old @draft, setup_fee: fee }
+    }
+
+    claim never panics
+
+    if keyword == "station" {
+      @add_station(values)
+    } else if keyword == "grade" {
+      @add_link(:grade, values)
+    } else if keyword == "wall" {
+      @add_link(:wall, values)
+    } else if keyword == "setup" {
+      @add_setup(values)
+    } else {
+      fail Fault(:malformed, "expected setup, station, grade or wall")
+    }
+  }
+
+  fn finish(take self) -> Site {
+    claim succeeds == (@draft.stations.size == @draft.links.size + 1)
+    claim if fails Fault(fault) { fault.kind == :missing }
+    claim if succeeds { result == @draft }
+
+    if @draft.stations.is_empty() { fail Fault(:missing, "the site has no station") }
+    if @needs_station() { fail Fault(:missing, "the site ends in a link") }
+    @draft
+  }
+}
+
 pub fn SiteReader.new() -> SiteReader {
   claim result.draft.setup_fee is none
 
   SiteReader {}
-}
-
-pub fn SiteReader.add_line(edit self, keyword: [u8], values: [Field]) {
-  spec first_fault = line_rules.site_line_fault(old @draft, keyword, values)
-  claim succeeds == (first_fault is none)
-  claim if fails Fault(fault) { fault.kind == first_fault }
-
-  // A line adds just what it says, and leaves the earlier ones alone.
-  claim if succeeds and keyword == "station" {
-    @draft.names.last() is some(name)
-      and @draft.stations.last() is some(station)
-      and name.bytes == values[0]
-      and line_rules.describes_station(values, station)
-      and @draft.names == old @draft.names + [name]
-      and @draft.stations == old @draft.stations + [station]
-      and @draft == Draft { ..old @draft, names: @draft.names, stations: @draft.stations }
-  }
-
-  claim if succeeds and (keyword == "grade" or keyword == "wall") {
-    @draft.links.last() is some(link)
-      and line_rules.describes_link(keyword, values, link)
-      and @draft.links == old @draft.links + [link]
-      and @draft == Draft { ..old @draft, links: @draft.links }
-  }
-
-  claim if succeeds and keyword == "setup" {
-    @draft.setup_fee is some(fee)
-      and line_rules.describes_setup(values, fee)
-      and @draft == Draft { ..old @draft, setup_fee: fee }
-  }
-
-  claim never panics
-
-  if keyword == "station" {
-    @add_station(values)
-  } else if keyword == "grade" {
-    @add_link(:grade, values)
-  } else if keyword == "wall" {
-    @add_link(:wall, values)
-  } else if keyword == "setup" {
-    @add_setup(values)
-  } else {
-    fail Fault(:malformed, "expected setup, station, grade or wall")
-  }
-}
-
-pub fn SiteReader.finish(take self) -> Site {
-  claim succeeds == (@draft.stations.size == @draft.links.size + 1)
-  claim if fails Fault(fault) { fault.kind == :missing }
-  claim if succeeds { result == @draft }
-
-  if @draft.stations.is_empty() { fail Fault(:missing, "the site has no station") }
-  if @needs_station() { fail Fault(:missing, "the site ends in a link") }
-  @draft
 }
 
 fn SiteReader.needs_station(self) -> Bool { @draft.stations.size == @draft.links.size }
