@@ -10,7 +10,7 @@ part proofs/chooser
 import ./answers {
   beats, can_be_built, is_best, is_first_lower_at, meets_limits, rises_of, windows_of,
 }
-import ./bill { plan_walls }
+import ./bill { is_setup_due, plan_walls }
 import ./chain { Centimetres, Span, is_feasible }
 import ./crossing { Cost, Crossing, are_best_below, cost_across }
 import ./earthwork { Station, plan_earthwork, station_cost }
@@ -32,6 +32,7 @@ pub fn choose(site: Site) -> List<Centimetres>? {
   // Every plan that needs the crew pays the same fee, so only one that doesn't can do better.
   crewless = choose_without_setup(without_crew(site)) else return best
   crewless_cost = bill.totals(site, crewless).cost
+  proof better_of_two_is_best(site, best, crewless)
 
   // R7: the cheaper plan wins, and in a tie, the one that's lower where they first differ.
   if (crewless_cost, crewless) < (best_totals.cost, best) { crewless } else { best }
@@ -39,6 +40,16 @@ pub fn choose(site: Site) -> List<Centimetres>? {
 
 // The same site, if no priced wall may have any height.
 fn without_crew(site: Site) -> Site {
+  claim every plan: List<Int> {
+    meets_limits(result, plan) == (meets_limits(site, plan) and not is_setup_due(site.links, plan))
+  }
+
+  claim every plan: List<Int> {
+    if plan.size == site.stations.size {
+      plan_walls(result.links, plan) == plan_walls(site.links, plan)
+    }
+  }
+
   links = site.links.map(link => {
     greatest = if link.price.is_given() { min(link.rises.greatest, 0) } else { link.rises.greatest }
     Link { ..link, rises: Span { ..link.rises, greatest } }

@@ -174,3 +174,37 @@ proof fn nothing_beats_following(
     going_lower_wastes(problem, tables, chosen, other, at)
   }
 }
+
+// R7: the best plan is the best but for the setup fee, or else the best that needs no crew.
+proof fn better_of_two_is_best(site: Site, best: [Int], crewless: [Int]) {
+  require is_best(without_setup(site), best), is_best(without_setup(without_crew(site)), crewless)
+  claim meets_limits(site, crewless)
+  claim if beats(site, crewless, best) { is_best(site, crewless) } else { is_best(site, best) }
+
+  // Only a plan that needs no crew can beat `best`, and none of those beats `crewless`.
+  prove every other: List<Int> {
+    if meets_limits(site, other) and beats(site, other, best) { not beats(site, other, crewless) }
+  } by {
+    prove not is_setup_due(site.links, other)
+  }
+
+  prove every other: List<Int> {
+    if meets_limits(site, other) {
+      not beats(site, other, if beats(site, crewless, best) { crewless } else { best })
+    }
+  } by {
+    beating_is_transitive(site, other, crewless, best)
+    beating_is_transitive(site, crewless, other, best)
+    one_beats_the_other(site, crewless, other)
+  }
+}
+
+proof fn one_beats_the_other(site: Site, plan: [Int], other: [Int]) {
+  require plan.size == site.stations.size, other.size == plan.size
+  claim plan == other or beats(site, plan, other) or beats(site, other, plan)
+}
+
+proof fn beating_is_transitive(site: Site, first: [Int], second: [Int], third: [Int]) {
+  require first.size == site.stations.size, second.size == first.size, third.size == first.size
+  claim if beats(site, first, second) and beats(site, second, third) { beats(site, first, third) }
+}
