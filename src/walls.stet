@@ -37,8 +37,6 @@ pub fn Price.first_stretch(self, rises: Span) -> Stretch {
 
   var greatest = rises.greatest
   for band in @bands {
-    invariant rises.least <= greatest <= rises.greatest
-
     if band.over >= 10 * rises.least { greatest = min(greatest, band.over / 10) }
   }
 

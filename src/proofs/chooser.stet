@@ -165,8 +165,10 @@ proof fn nothing_beats_following(
 
   // The chosen plan starts where the table is least, and wastes nothing.
   cost_is_table_and_waste(problem, tables, chosen)
-  cost_is_table_and_waste(problem, tables, other)
   waste_adds_up(problem, tables, chosen, 0, chosen.size - 1)
+
+  // Any other costs what the table says and its waste, and it wastes some if it goes lower.
+  cost_is_table_and_waste(problem, tables, other)
   waste_adds_up(problem, tables, other, 0, other.size - 1)
   prove every at in 1..other.size {
     if is_first_lower_at(at, other, chosen) { waste(problem, tables, other, 0) > 0 }
